@@ -1,0 +1,1 @@
+# The glue needs only Python's standard library.

@@ -1,0 +1,78 @@
+// Reads a worksheet, which has one definition on each line.
+import scan { Scanner }
+import ./syntax { Definition, Line, Meaning, Ratio, Number, Unit, Worksheet }
+import ./tokens
+
+pub data File { name: Text, text: Text }
+
+// Has a message for each line that couldn't be read. Such a line might have contradicted another,
+// so no part of the worksheet is returned.
+pub data Unreadable { messages: List<Text> }
+
+// Reads the files as one worksheet.
+pub fn parse(files: [File]) -> Worksheet {
+  var worksheet = Worksheet {}, messages = List<Text>()
+  for file in files {
+    for index, raw in file.text.trim_prefix("\u{feff}").lines() {
+      code = raw.cut('#').0
+      if code.is_blank() { continue }
+
+      line = Line { file: file.name, number: index + 1, text: code.words().list().join(" ") }
+      var input = scan.new(code)
+      read_line(edit input, line, edit worksheet) catch e {
+        messages.push(match e {
+          scan.ParseError(error) => "{line.place()}:{error.column}: {error.message}"
+          TooDeep(_) => "{line.place()}: this line is nested too deeply"
+        })
+      }
+    }
+  }
+
+  if not messages.is_empty() { fail Unreadable { messages } }
+  worksheet
+}
+
+fn read_line(edit input: Scanner, line: Line, edit worksheet: Worksheet) {
+  keyword = tokens.eat_name(edit input)
+  if keyword != "unit" and keyword != "base" {
+    fail input.error_at(0, "expected a line that begins with unit or base")
+  }
+
+  name = tokens.eat_name(edit input)
+  if name.is_empty() { fail input.error("expected the unit's name") }
+
+  meaning: Meaning = if keyword == "base" { :base } else { read_multiple(edit input) }
+  expect_end(edit input)
+  worksheet.definitions.push(Definition { name, meaning, line })
+}
+
+fn expect_end(edit input: Scanner) {
+  next = input.skip_to_token() else return
+  fail input.error(match next {
+    '*' | '/' | '^' => "a unit is written without spaces, as in kg*m/s^2"
+    else => "expected the end of the line"
+  })
+}
+
+// Reads "= 12 in". Either the factor or the unit may be left out.
+fn read_multiple(edit input: Scanner) -> Meaning {
+  input.expect_token("=")
+  _ = input.skip_to_token()
+  if tokens.unit_is_next(input) {
+    return :multiple(Ratio { numerator: Number.one() }, tokens.read_unit(edit input))
+  }
+
+  start = input.offset()
+  if not tokens.number_is_next(input) {
+    fail input.error("expected a factor above zero, or a unit")
+  }
+
+  factor = tokens.read_ratio(edit input)
+  if tokens.is_zero(factor.numerator) { fail input.error_at(start, "a unit can't be zero") }
+
+  _ = input.skip_to_token()
+  :multiple(
+    factor,
+    if tokens.unit_is_next(input) { tokens.read_unit(edit input) } else { Unit.plain_number() },
+  )
+}

@@ -1,0 +1,46 @@
+fn parse_text(text: Str) -> Worksheet { parse([File { name: "f", text }]) }
+
+fn complaint(text: Str) -> Text {
+  _ = parse_text(text) catch e { return e.messages.join("\n") }
+  ""
+}
+
+fn meaning(text: Str) -> Text {
+  match parse_text(text).definitions[0].meaning {
+    :base => "base"
+    :multiple(factor, unit) =>
+      "{factor.numerator.text} over {factor.denominator.text} of {unit.text}"
+  }
+}
+
+test meaning {
+  "base USD"             => "base"
+  "unit ft = 12 in"      => "12 over 1 of in"
+  "unit kph = 1/3.6 m/s" => "1 over 3.6 of m/s"
+  "unit N = kg*m/s^2"    => "1 over 1 of kg*m/s^2"
+  "unit Hz = 1/s"        => "1 over 1 of 1/s"
+  "unit rpm = 1/60 1/s"  => "1 over 60 of 1/s"
+  "unit % = 1e-2"        => "1e-2 over 1 of 1"
+}
+
+test "comments, blank lines, tabs and Windows line ends are passed over" {
+  worksheet = parse_text("\u{feff}# lengths\r\n\r\n  unit\tft  = 12 in  # by treaty\r\n")
+  expect worksheet.definitions.map(definition => definition.line)
+    == [Line { file: "f", number: 3, text: "unit ft = 12 in" }]
+}
+
+test complaint {
+  "unit = 3 m"                         => "f:1:6: expected the unit's name"
+  "unit a = 0.0e5 m"                   => "f:1:10: a unit can't be zero"
+  "unit a = -3 m"                      => "f:1:10: expected a factor above zero, or a unit"
+  "unit a = 3/0 m"                     => "f:1:12: a fraction can't be over zero"
+  "unit a = 1,000 m"                   => "f:1:11: expected the end of the line"
+  "unit a = m / s"                     => "f:1:12: a unit is written without spaces, as in kg*m/s^2"
+  "unit a = m^0.5"                     => "f:1:12: expected a whole number for the exponent"
+  "unit a = m^99999999999999999999"    => "f:1:12: this exponent is too large"
+  "unit a = (m^9000000000)^9000000000" => "f:1:10: this exponent is too large"
+  "unit a = J/(kg*K"                   => "f:1:17: expected \")\" to end the unit"
+  "base\nbase a b"                     => "f:1:5: expected the unit's name\nf:2:8: expected the end of the line"
+}
+
+expect complaint("unit a = " + "(".repeat(5000)) == "f:1: this line is nested too deeply"

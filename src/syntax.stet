@@ -1,0 +1,37 @@
+// A worksheet as it was written, before anything is worked out.
+
+// A line of a worksheet, without its comment.
+pub data Line { file: Text, number: Int, text: Text }
+
+pub fn Line.place(self) -> Text { "{@file}:{@number}" }
+
+// A decimal as it was written, and the power of ten of its last digit: -2 for "1.50".
+pub data Number { text: Text, last_place: Int }
+
+pub fn Number.one() -> Number { Number { text: "1", last_place: 0 } }
+
+// An exact number, such as 0.0254 or 1/3.6. Its denominator isn't zero.
+pub data Ratio { numerator: Number, denominator: Number = Number.one() }
+
+pub data Term { name: Text, power: Int }
+
+// A product of powers of named units, such as J/(kg*K).
+pub data Unit { text: Text, terms: List<Term> }
+
+pub fn Unit.plain_number() -> Unit { Unit { text: "1", terms: [] } }
+
+pub type Meaning =
+  | base                   // base USD
+  | multiple(Ratio, Unit)  // unit ft = 12 in
+
+pub data Definition { name: Text, meaning: Meaning, line: Line }
+
+// The named units that a definition is written in.
+pub fn Definition.terms(self) -> List<Term> {
+  match @meaning {
+    :base => []
+    :multiple(_, unit) => unit.terms
+  }
+}
+
+pub data Worksheet { definitions: List<Definition> = [] }

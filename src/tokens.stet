@@ -1,0 +1,118 @@
+// Reads the names, numbers and units that every kind of line is made of.
+import scan { Scanner }
+import unicode
+import ./syntax { Number, Ratio, Term, Unit }
+
+const digits = ascii_set("0123456789")
+
+fn starts_name(char: Char) -> Bool { unicode.is_letter(char) or char is '_' | '°' | '%' }
+
+pub fn name_is_next(input: Scanner) -> Bool { input.peek() is some(char) and starts_name(char) }
+
+// Returns "" if no name is next.
+pub fn eat_name(edit input: Scanner) -> Text {
+  _ = input.skip_to_token()
+  if not name_is_next(input) { return "" }
+  input.eat_chars_while(char => starts_name(char) or char.is_digit())
+}
+
+// Whether a digit comes straight after `prefix`.
+fn digit_follows(input: Scanner, prefix: Str) -> Bool {
+  input.rest.strip_prefix(prefix)?.get(0) is some(byte) and byte.is_digit()
+}
+
+pub fn number_is_next(input: Scanner) -> Bool {
+  digit_follows(input, "") or digit_follows(input, ".")
+}
+
+// Reads a whole number that may have a sign.
+pub fn read_exponent(edit input: Scanner) -> Int {
+  start = input.offset()
+  _ = input.eat("-") or input.eat("+")
+  if input.eat_while(digits).is_empty() or input.rest.starts_with(".") {
+    fail input.error_at(start, "expected a whole number for the exponent")
+  }
+
+  input.text_since(start).to_int() else fail input.error_at(start, "this exponent is too large")
+}
+
+// Reads a decimal that has no sign.
+pub fn read_number(edit input: Scanner) -> Number {
+  _ = input.skip_to_token()
+  if not number_is_next(input) { fail input.error("expected a number") }
+
+  start = input.offset()
+  input.skip_while(digits)
+  places = if input.eat(".") { input.eat_while(digits).size } else { 0 }
+
+  // An e that no exponent follows begins a unit, as in 5eV.
+  has_exponent = ["e", "e-", "e+", "E", "E-", "E+"].any(mark => digit_follows(input, mark))
+  exponent = if has_exponent and (input.eat("e") or input.eat("E")) {
+    read_exponent(edit input)
+  } else {
+    0
+  }
+
+  last_place =
+    exponent.checked_sub(places) else fail input.error_at(start, "this exponent is too large")
+  Number { text: input.text_since(start), last_place }
+}
+
+pub fn is_zero(number: Number) -> Bool {
+  number.text.lower_ascii().cut('e').0.bytes.all(byte => byte is '0' | '.' | '-')
+}
+
+pub fn read_ratio(edit input: Scanner) -> Ratio {
+  numerator = read_number(edit input)
+  if not digit_follows(input, "/") and not digit_follows(input, "/.") { return Ratio { numerator } }
+
+  input.expect_token("/")
+  start = input.offset()
+  denominator = read_number(edit input)
+  if is_zero(denominator) { fail input.error_at(start, "a fraction can't be over zero") }
+  Ratio { numerator, denominator }
+}
+
+// Whether a unit's name or a parenthesis comes straight after `prefix`.
+fn term_follows(input: Scanner, prefix: Str) -> Bool {
+  var ahead = input
+  ahead.eat(prefix) and (name_is_next(ahead) or ahead.eat("("))
+}
+
+pub fn unit_is_next(input: Scanner) -> Bool { term_follows(input, "") or term_follows(input, "1/") }
+
+// A unit has no spaces in it. That's how `2 m/s * time` shows where its unit ends.
+pub fn read_unit(edit input: Scanner) -> Unit {
+  _ = input.skip_to_token()
+  start = input.offset()
+  terms = read_terms(edit input)
+  Unit { text: input.text_since(start), terms }
+}
+
+fn read_terms(edit input: Scanner) -> List<Term> {
+  max_depth 1000  // This keeps the stack from overflowing.
+
+  var terms = List<Term>(), sign = 1
+  loop {
+    start = input.offset()
+    var group = List<Term>()
+    if name_is_next(input) {
+      group.push(Term { name: eat_name(edit input), power: 1 })
+    } else if input.eat("(") {
+      group = read_terms(edit input)
+      if not input.eat(")") { fail input.error("expected \")\" to end the unit") }
+    } else if not input.eat("1") {
+      fail input.error("expected a unit")
+    }
+
+    exponent = if input.eat("^") { read_exponent(edit input) } else { 1 }
+    for term in group {
+      power = term.power.checked_mul(exponent)?.checked_mul(sign)
+        else fail input.error_at(start, "this exponent is too large")
+      terms.push(Term { name: term.name, power })
+    }
+
+    if not term_follows(input, "*") and not term_follows(input, "/") { return terms }
+    sign = if input.next() == '/' { -1 } else { 1 }
+  }
+}

@@ -1,0 +1,30 @@
+import scan
+
+fn last_place_and_rest(text: Str) -> (Int, Text) {
+  var input = scan.new(text)
+  (read_number(edit input).last_place, input.rest)
+}
+
+test last_place_and_rest {
+  "1200 m"  => (0, " m")
+  "12.50"   => (-2, "")
+  ".5"      => (-1, "")
+  "1.2e3"   => (2, "")
+  "1.20E-3" => (-5, "")
+  "5eV"     => (0, "eV")
+}
+
+fn terms_and_rest(text: Str) -> (Text, Text) {
+  var input = scan.new(text)
+  (read_unit(edit input).terms.map(term => "{term.name}:{term.power}").join(" "), input.rest)
+}
+
+test terms_and_rest {
+  "1"           => ("", "")
+  "1/s"         => ("s:-1", "")
+  "kg*m/s^2"    => ("kg:1 m:1 s:-2", "")
+  "J/(kg*°C)"   => ("J:1 kg:-1 °C:-1", "")
+  "1/(µm/s)^-2" => ("µm:2 s:-2", "")
+  "m/s * time"  => ("m:1 s:-1", " * time")
+  "m/2"         => ("m:1", "/2")
+}

@@ -17,12 +17,12 @@ pub fn parse(files: [File]) -> Worksheet {
       code = raw.cut('#').0
       if code.is_blank() { continue }
 
-      line = Line { file: file.name, number: index + 1, text: code.words().list().join(" ") }
+      line = Line { place: "{file.name}:{index + 1}", text: code.words().list().join(" ") }
       var input = scan.new(code)
       read_line(edit input, line, edit worksheet) catch e {
         messages.push(match e {
-          scan.ParseError(error) => "{line.place()}:{error.column}: {error.message}"
-          TooDeep(_) => "{line.place()}: this line is nested too deeply"
+          scan.ParseError(error) => "{line.place}:{error.column}: {error.message}"
+          TooDeep(_) => "{line.place}: this line is nested too deeply"
         })
       }
     }

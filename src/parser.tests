@@ -26,7 +26,7 @@ test meaning {
 test "comments, blank lines, tabs and Windows line ends are passed over" {
   worksheet = parse_text("\u{feff}# lengths\r\n\r\n  unit\tft  = 12 in  # by treaty\r\n")
   expect worksheet.definitions.map(definition => definition.line)
-    == [Line { file: "f", number: 3, text: "unit ft = 12 in" }]
+    == [Line { place: "f:3", text: "unit ft = 12 in" }]
 }
 
 test complaint {

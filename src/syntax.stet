@@ -1,9 +1,7 @@
 // A worksheet as it was written, before anything is worked out.
 
-// A line of a worksheet, without its comment.
-pub data Line { file: Text, number: Int, text: Text }
-
-pub fn Line.place(self) -> Text { "{@file}:{@number}" }
+// A line of a worksheet, without its comment. Its place is a file and a number, as in "pump.txt:3".
+pub data Line { place: Text, text: Text }
 
 // A decimal as it was written, and the power of ten of its last digit: -2 for "1.50".
 pub data Number { text: Text, last_place: Int }

@@ -1,0 +1,144 @@
+// Works out every unit in base units, and withholds those that can't be relied on.
+import graph
+import ./arithmetic { Arithmetic, Fraction }
+import ./dimension { Dimension, PowerTooLarge }
+import ./syntax { Definition, Line, Ratio, Term, Unit }
+
+const si_bases: List<Text> = ["m", "kg", "s", "A", "K", "mol", "cd"]
+
+// What one of a unit comes to in base units. Two definitions agree if their measures are equal.
+pub data Measure { size: Fraction, dimension: Dimension } where size.is_positive()
+
+// Why a definition can't be used.
+pub type Fault =
+  | disagrees(Measure, Measure)  // The unit's first measure, and this definition's.
+  | undefined(Text)              // It names a unit that nothing defines.
+  | ungrounded(Text)             // It names a unit whose definitions never come to base units.
+  | power_too_large
+
+pub data Problem { definition: Definition, fault: Fault }
+
+// Why a calculation can't use a unit.
+pub type Unavailable = unknown(Text) | withheld(Text)
+
+// A unit's measure comes from the first of its definitions that can be worked out.
+data Resolved { measure: Measure }
+
+pub type Units {
+  resolved: Map<Text, Resolved>,
+  pub readonly problems: List<Problem>,
+  pub readonly withheld: Set<Text>,
+}
+  claim every problem in @problems { @withheld.has(problem.definition.name) }
+
+// The definitions may be in any order, and may refer to each other in circles.
+pub fn Units.new(written: [Definition]) -> Units {
+  definitions = si_bases.map(name => built_in(name)) + written
+  users = users_of(definitions)
+  (resolved, problems) = resolve(definitions, users)
+  faulty = problems.map(problem => problem.definition.name)
+  withheld =
+    graph.reachable(faulty, name => (users.get(name) else []).map(at => definitions[at].name))
+  Units { resolved, problems, withheld }
+}
+
+fn built_in(name: Str) -> Definition {
+  Definition { name, meaning: :base, line: Line { place: "built in", text: "base {name}" } }
+}
+
+// For each unit, the positions of the definitions that name it, once for each time that they do.
+fn users_of(definitions: [Definition]) -> Map<Text, List<Size>> {
+  var users = Map<Text, List<Size>>()
+  for at, definition in definitions {
+    for term in definition.terms() { users.get_or_insert(term.name, []).push(at) }
+  }
+
+  users
+}
+
+// Takes each definition as soon as the units that it names are known. That gives its own unit a
+// measure, or else checks the measure that it already has.
+fn resolve(
+  definitions: [Definition],
+  users: Map<Text, List<Size>>,
+) -> (Map<Text, Resolved>, List<Problem>) {
+  var resolved = Map<Text, Resolved>(), faults = Map<Int, Fault>(), ready = Deque<Int>()
+  var waiting: List<Int> = definitions.map(definition => Int(definition.terms().size))
+  for at, count in waiting {
+    if count == 0 { ready.push_back(at) }
+  }
+
+  while ready.pop_front() is some(at) {
+    definition = definitions[at]
+    measure = measure_of(definition, resolved) catch PowerTooLarge(_) {
+      faults[at] = :power_too_large
+      continue
+    }
+
+    if resolved.get(definition.name) is some(first) {
+      if first.measure != measure { faults[at] = :disagrees(first.measure, measure) }
+      continue
+    }
+
+    resolved[definition.name] = Resolved { measure }
+    for user in users.get(definition.name) else [] {
+      waiting[user] -= 1
+      if waiting[user] == 0 { ready.push_back(user) }
+    }
+  }
+
+  defined = Set.of(definitions.map(definition => definition.name))
+  var problems = List<Problem>()
+  for at, definition in definitions {
+    if definition.terms().first_where(term => not resolved.has(term.name)) is some(term) {
+      faults[at] = if defined.has(term.name) {
+        :ungrounded(term.name)
+      } else {
+        :undefined(term.name)
+      }
+    }
+
+    if faults.get(at) is some(fault) { problems.push(Problem { definition, fault }) }
+  }
+
+  (resolved, problems)
+}
+
+fn measure_of(definition: Definition, resolved: Map<Text, Resolved>) -> Measure {
+  match definition.meaning {
+    :base => Measure { size: Fraction.whole(1), dimension: Dimension.of_base(definition.name) }
+    :multiple(factor, unit) => product(value_of(factor), unit.terms, resolved)
+  }
+}
+
+pub fn value_of(ratio: Ratio) -> Fraction {
+  Arithmetic.divide(
+    Arithmetic.read_decimal(ratio.numerator.text),
+    Arithmetic.read_decimal(ratio.denominator.text),
+  )
+}
+
+fn product(factor: Fraction, terms: [Term], resolved: Map<Text, Resolved>) -> Measure {
+  var size = factor, dimension = Dimension.plain_number()
+  for term in terms {
+    part = resolved[term.name].measure
+    dimension = dimension.times(part.dimension, term.power)
+    size = Arithmetic.multiply(size, Arithmetic.power(part.size, term.power))
+  }
+
+  Measure { size, dimension }
+}
+
+// This is the only way for a calculation to get a unit's measure.
+pub fn Units.measure(self, unit: Unit) -> Measure {
+  claim if succeeds {
+    every term in unit.terms { not @withheld.has(term.name) }
+  }
+
+  for term in unit.terms {
+    if @withheld.has(term.name) { fail Unavailable.withheld(term.name) }
+    if not @resolved.has(term.name) { fail Unavailable.unknown(term.name) }
+  }
+
+  product(Fraction.whole(1), unit.terms, @resolved)
+}

@@ -33,13 +33,46 @@ pub type Units {
 
 // The definitions may be in any order, and may refer to each other in circles.
 pub fn Units.new(written: [Definition]) -> Units {
+  claim has_all_dependents(result.withheld, written)
+
   definitions = si_bases.map(name => built_in(name)) + written
-  users = users_of(definitions)
-  (resolved, problems) = resolve(definitions, users)
-  faulty = problems.map(problem => problem.definition.name)
-  withheld =
-    graph.reachable(faulty, name => (users.get(name) else []).map(at => definitions[at].name))
+  (resolved, problems) = resolve(definitions)
+  withheld = with_dependents(problems.map(problem => problem.definition.name), definitions)
   Units { resolved, problems, withheld }
+}
+
+// Returns these units and all that have a definition which rests on one of them.
+fn with_dependents(names: [Text], definitions: [Definition]) -> Set<Text> {
+  claim every name in names { result.has(name) }
+  claim has_all_dependents(result, definitions)
+
+  dependents = dependents_of(definitions)
+  graph.reachable(names, name => dependents.get(name) else [])
+}
+
+// For each unit, the units that are defined directly in terms of it.
+fn dependents_of(definitions: [Definition]) -> Map<Text, List<Text>> {
+  claim every definition in definitions {
+    every term in definition.terms() { (result.get(term.name) else []).has(definition.name) }
+  }
+
+  var dependents = Map<Text, List<Text>>()
+  for definition in definitions {
+    for term in definition.terms() {
+      dependents.get_or_insert(term.name, []).push(definition.name)
+    }
+  }
+
+  dependents
+}
+
+// Whatever is defined in terms of a unit in the set is in the set too.
+spec fn has_all_dependents(names: Set<Text>, definitions: [Definition]) -> Bool {
+  every definition in definitions {
+    every term in definition.terms() {
+      if names.has(term.name) { names.has(definition.name) }
+    }
+  }
 }
 
 fn built_in(name: Str) -> Definition {
@@ -58,10 +91,8 @@ fn users_of(definitions: [Definition]) -> Map<Text, List<Size>> {
 
 // Takes each definition as soon as the units that it names are known. That gives its own unit a
 // measure, or else checks the measure that it already has.
-fn resolve(
-  definitions: [Definition],
-  users: Map<Text, List<Size>>,
-) -> (Map<Text, Resolved>, List<Problem>) {
+fn resolve(definitions: [Definition]) -> (Map<Text, Resolved>, List<Problem>) {
+  users = users_of(definitions)
   var resolved = Map<Text, Resolved>(), faults = Map<Int, Fault>(), ready = Deque<Int>()
   var waiting: List<Int> = definitions.map(definition => Int(definition.terms().size))
   for at, count in waiting {

@@ -1,6 +1,7 @@
-// Reads a worksheet, which has one definition on each line.
+// Reads a worksheet, which has one definition or calculation on each line.
 import scan { Scanner }
-import ./syntax { Definition, Line, Meaning, Ratio, Number, Unit, Worksheet }
+import ./expressions
+import ./syntax { Calculation, Definition, Line, Meaning, Ratio, Number, Unit, Worksheet }
 import ./tokens
 
 pub data File { name: Text, text: Text }
@@ -33,23 +34,38 @@ pub fn parse(files: [File]) -> Worksheet {
 }
 
 fn read_line(edit input: Scanner, line: Line, edit worksheet: Worksheet) {
-  keyword = tokens.eat_name(edit input)
-  if keyword != "unit" and keyword != "base" {
-    fail input.error_at(0, "expected a line that begins with unit or base")
+  word = tokens.eat_name(edit input)
+  if not word.is_empty() and input.eat_token("=") {
+    worksheet.calculations.push(read_calculation(edit input, word, line))
+  } else if word is "unit" | "base" {
+    worksheet.definitions.push(read_definition(edit input, word, line))
+  } else {
+    fail input.error_at(0, "expected \"NAME =\", or a line that begins with unit or base")
   }
 
+  expect_end(edit input)
+}
+
+fn read_calculation(edit input: Scanner, name: Str, line: Line) -> Calculation {
+  if name == "exact" { fail input.error_at(0, "a calculation can't be named exact") }
+
+  expression = expressions.read_sum(edit input)
+  requested = if input.eat_token("->") { some(tokens.read_unit(edit input)) } else { none }
+  Calculation { name, expression, requested, line }
+}
+
+fn read_definition(edit input: Scanner, keyword: Str, line: Line) -> Definition {
   name = tokens.eat_name(edit input)
   if name.is_empty() { fail input.error("expected the unit's name") }
 
   meaning: Meaning = if keyword == "base" { :base } else { read_multiple(edit input) }
-  expect_end(edit input)
-  worksheet.definitions.push(Definition { name, meaning, line })
+  Definition { name, meaning, line }
 }
 
 fn expect_end(edit input: Scanner) {
   next = input.skip_to_token() else return
   fail input.error(match next {
-    '*' | '/' | '^' => "a unit is written without spaces, as in kg*m/s^2"
+    '*' | '/' => "a unit is written without spaces, as in kg*m/s^2"
     else => "expected the end of the line"
   })
 }
@@ -57,9 +73,8 @@ fn expect_end(edit input: Scanner) {
 // Reads "= 12 in". Either the factor or the unit may be left out.
 fn read_multiple(edit input: Scanner) -> Meaning {
   input.expect_token("=")
-  _ = input.skip_to_token()
-  if tokens.unit_is_next(input) {
-    return :multiple(Ratio { numerator: Number.one() }, tokens.read_unit(edit input))
+  if tokens.eat_unit(edit input) is some(unit) {
+    return :multiple(Ratio { numerator: Number.one() }, unit)
   }
 
   start = input.offset()
@@ -70,9 +85,5 @@ fn read_multiple(edit input: Scanner) -> Meaning {
   factor = tokens.read_ratio(edit input)
   if tokens.is_zero(factor.numerator) { fail input.error_at(start, "a unit can't be zero") }
 
-  _ = input.skip_to_token()
-  :multiple(
-    factor,
-    if tokens.unit_is_next(input) { tokens.read_unit(edit input) } else { Unit.plain_number() },
-  )
+  :multiple(factor, tokens.eat_unit(edit input) else Unit.plain_number())
 }

@@ -30,7 +30,7 @@ test "comments, blank lines, tabs and Windows line ends are passed over" {
 }
 
 test complaint {
-  "unit = 3 m"                         => "f:1:6: expected the unit's name"
+  "unit 3 m"                           => "f:1:6: expected the unit's name"
   "unit a = 0.0e5 m"                   => "f:1:10: a unit can't be zero"
   "unit a = -3 m"                      => "f:1:10: expected a factor above zero, or a unit"
   "unit a = 3/0 m"                     => "f:1:12: a fraction can't be over zero"
@@ -44,3 +44,17 @@ test complaint {
 }
 
 expect complaint("unit a = " + "(".repeat(5000)) == "f:1: this line is nested too deeply"
+
+test "a calculation may request a unit, and may be named like a keyword" {
+  worksheet = parse_text("base = 2.0 m\narea = base^2->ft^2")
+  expect worksheet.calculations.map(each => (each.name, each.requested?.text else "none"))
+    == [("base", "none"), ("area", "ft^2")]
+}
+
+test "a calculation that can't be read says why" {
+  expect complaint("x 3") == "f:1:1: expected \"NAME =\", or a line that begins with unit or base"
+  expect complaint("exact = 3") == "f:1:1: a calculation can't be named exact"
+  expect complaint("x = 3 m ->") == "f:1:11: expected a unit"
+  expect complaint("x = 1 200 m") == "f:1:7: expected the end of the line"
+  expect complaint("x = " + "-(".repeat(5000)) == "f:1: this line is nested too deeply"
+}

@@ -32,4 +32,21 @@ pub fn Definition.terms(self) -> List<Term> {
   }
 }
 
-pub data Worksheet { definitions: List<Definition> = [] }
+pub type Amount = measured(Number) | exact(Ratio)
+
+// A number and its unit, such as 12.5 L/min.
+pub data Literal { amount: Amount, unit: Unit }
+
+pub type Operator = add | subtract | multiply | divide
+
+pub type Expression =
+  | literal(Literal)
+  | name(Text)
+  | negated(Expression)
+  | power(Expression, Int)
+  | series(Expression, List<(Operator, Expression)>)  // It's worked from left to right.
+
+// A calculation that requests a unit is an answer, and the others are steps on the way to one.
+pub data Calculation { name: Text, expression: Expression, requested: Unit?, line: Line }
+
+pub data Worksheet { definitions: List<Definition> = [], calculations: List<Calculation> = [] }

@@ -79,7 +79,11 @@ fn term_follows(input: Scanner, prefix: Str) -> Bool {
   ahead.eat(prefix) and (name_is_next(ahead) or ahead.eat("("))
 }
 
-pub fn unit_is_next(input: Scanner) -> Bool { term_follows(input, "") or term_follows(input, "1/") }
+// Reads a unit if one is next.
+pub fn eat_unit(edit input: Scanner) -> Unit? {
+  _ = input.skip_to_token()
+  if term_follows(input, "") or term_follows(input, "1/") { read_unit(edit input) } else { none }
+}
 
 // A unit has no spaces in it. That's how `2 m/s * time` shows where its unit ends.
 pub fn read_unit(edit input: Scanner) -> Unit {

@@ -1,0 +1,47 @@
+import scan
+
+// Writes an expression with all of its parentheses, and a ~ before each measured number.
+fn spelled_out(expression: Expression) -> Text {
+  match expression {
+    :literal(literal) => match literal.amount {
+      :measured(number) => "~{number.text}[{literal.unit.text}]"
+      :exact(ratio) => "{ratio.numerator.text}/{ratio.denominator.text}[{literal.unit.text}]"
+    }
+    :name(name) => name
+    :negated(inner) => "-({spelled_out(inner)})"
+    :power(base, exponent) => "({spelled_out(base)})^{exponent}"
+    :series(first, steps) => {
+      rest = steps.map(((operator, operand)) => " {operator} {spelled_out(operand)}").join("")
+      "({spelled_out(first)}{rest})"
+    }
+  }
+}
+
+fn reading_of(text: Str) -> Text {
+  var input = scan.new(text)
+  spelled_out(read_sum(edit input)) catch e {
+    match e {
+      scan.ParseError(error) => error.message
+      TooDeep(_) => "too deep"
+    }
+  }
+}
+
+test reading_of {
+  "a - b * c / d + e" => "(a subtract (b multiply c divide d) add e)"
+  "(a - b)^-2"        => "((a subtract b))^-2"
+  "-a^2"              => "-((a)^2)"
+  "12.5 L/min * time" => "(~12.5[L/min] multiply time)"
+  "2 m^2"             => "~2[m^2]"
+  "(2 m)^2"           => "(~2[m])^2"
+  "50 1/s"            => "~50[1/s]"
+  "5%"                => "~5[%]"
+  "x/2/3"             => "(x divide 2/1[1] divide 3/1[1])"
+  "0.85 * 1e3"        => "(~0.85[1] multiply ~1e3[1])"
+  "exact 3/4 in"      => "3/4[in]"
+  "3 / 4 in"          => "(3/1[1] divide ~4[in])"
+  "3/4 in"            => "write exact before a fraction of a unit, or put spaces around / to divide"
+  "2 m ^ 2"           => "put parentheses around what's raised to this power"
+  "exact 2/3^2"       => "put parentheses around what's raised to this power"
+  "a *"               => "expected a number, a name or \"(\""
+}

@@ -1,5 +1,6 @@
 """Answers the Arithmetic port of arithmetic.stet with the fractions module."""
 import fractions
+import math
 import sys
 
 import stet
@@ -42,3 +43,26 @@ def power(base, exponent):
 
 def is_less(left, right):
     return from_stet(left) < from_stet(right)
+
+
+def round_to_nearest(number):
+    return to_stet(round(from_stet(number)))
+
+
+def round_up(number):
+    return to_stet(math.ceil(from_stet(number)))
+
+
+def first_place(number):
+    size = abs(from_stet(number))
+    place = len(str(size.numerator)) - len(str(size.denominator))
+    return place if size >= fractions.Fraction(10) ** place else place - 1
+
+
+def decimal_places(number):
+    denominator = from_stet(number).denominator
+    twos = (denominator & -denominator).bit_length() - 1
+    rest = denominator >> twos
+    # The logarithm only proposes a power of five. The comparison is exact.
+    fives = round(math.log(rest, 5))
+    return max(twos, fives) if 5**fives == rest else None

@@ -24,4 +24,15 @@ pub port Arithmetic {
     require exponent >= 0 or not base.is_zero()
 
   is_less(left: Fraction, right: Fraction) readonly -> Bool
+
+  // The nearest whole number. A tie goes to the even one.
+  round_to_nearest(number: Fraction) readonly -> Fraction
+  round_up(number: Fraction) readonly -> Fraction
+
+  // The power of ten of the number's first digit: -2 for 0.05.
+  first_place(number: Fraction) readonly -> Int
+    require not number.is_zero()
+
+  // How many digits the number has after its point, or none if they never end.
+  decimal_places(number: Fraction) readonly -> Size?
 }

@@ -1,0 +1,61 @@
+// Writes numbers for people. This is the only place where anything is rounded.
+import ./arithmetic { Arithmetic, Fraction }
+import ./estimate { Estimate }
+
+const max_leading_zeros = 6  // A smaller number is written with an exponent.
+const hint_digits = 7        // How much is shown of a decimal that never ends.
+
+// Writes a number in full: as a decimal if that ends, and otherwise as a fraction.
+pub fn exactly(number: Fraction) -> Text {
+  places = Arithmetic.decimal_places(number) else return number.text
+  rounded(number, -places)
+}
+
+// Like `exactly`, but a fraction is followed by its rough size.
+pub fn exactly_with_hint(number: Fraction, unit_suffix: Str) -> Text {
+  text = exactly(number) + unit_suffix
+  if Arithmetic.decimal_places(number) is not none { return text }
+  "{text} (about {rounded(number, Arithmetic.first_place(number) + 1 - hint_digits)})"
+}
+
+// Writes a measured value down to the finest digit that its margin is less than 2.5 of. With the
+// rounding, what's written is then out by less than 3 in its last digit.
+pub fn justified(estimate: Estimate) -> Text {
+  require not estimate.is_exact()
+
+  step = Arithmetic.divide(estimate.margin(), Arithmetic.read_decimal("2.5"))
+  rounded(estimate.value, Arithmetic.first_place(step) + 1)
+}
+
+// Writes a margin with two digits, rounded up so that it's never understated.
+pub fn margin(size: Fraction) -> Text {
+  require size.is_positive()
+
+  place = Arithmetic.first_place(size) - 1
+  written(Arithmetic.round_up(in_steps(size, place)), place)
+}
+
+fn rounded(number: Fraction, place: Int) -> Text {
+  written(Arithmetic.round_to_nearest(in_steps(number, place)), place)
+}
+
+fn in_steps(number: Fraction, place: Int) -> Fraction {
+  Arithmetic.divide(number, Arithmetic.power(Fraction.whole(10), place))
+}
+
+// Writes a whole number of steps of 10^place. The last digit written is always at that place, so
+// 5700 to the nearest hundred is 5.7e3, and a worksheet reads it back with the same precision.
+fn written(steps: Fraction, place: Int) -> Text {
+  sign = if steps.is_negative() { "-" } else { "" }
+  digits = steps.text.trim_prefix("-")
+  if place == 0 { return "{sign}{digits}" }
+
+  first_place = place + digits.size - 1
+  if place > 0 or first_place < -max_leading_zeros {
+    point = if digits.size > 1 { "." } else { "" }
+    return "{sign}{digits[..1]}{point}{digits[1..]}e{first_place}"
+  }
+
+  padded = digits.pad_start(1 - place, '0')
+  "{sign}{padded[..padded.size + place]}.{padded[padded.size + place..]}"
+}

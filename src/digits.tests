@@ -1,0 +1,83 @@
+import scan
+import ./syntax { Number }
+import ./tokens
+
+fn ratio(numerator: Int, denominator: Int) -> Fraction {
+  Arithmetic.divide(Fraction.whole(numerator), Fraction.whole(denominator))
+}
+
+fn number(text: Str) -> Number {
+  var input = scan.new(text)
+  tokens.read_number(edit input)
+}
+
+fn scaled(reading: Str, numerator: Int, denominator: Int) -> Estimate {
+  Estimate.measured(number(reading)).times(Estimate.exact(ratio(numerator, denominator)))
+}
+
+fn shown(reading: Str, numerator: Int, denominator: Int) -> Text {
+  justified(scaled(reading, numerator, denominator))
+}
+
+test shown {
+  "12.50", 1, 1       => "12.50"
+  "1200", -1, 1       => "-1200"
+  "1.2e3", 1, 1       => "1.2e3"
+  "0.0", 1, 1         => "0.0"
+  "0e2", 1, 1         => "0e2"
+  "0.000001", 1, 1    => "0.000001"
+  "1.50e-7", 1, 1     => "1.50e-7"
+  "36", 3048, 10000   => "11.0"
+  "1.00", 10000, 3048 => "3.28"
+  "1.0", 254, 10      => "25"
+  "1.0", 49, 10       => "4.9"
+  "1.0", 5, 1         => "5"
+  "25", 1, 2          => "12"
+  "27", 1, 2          => "14"
+  "199", 1, 20        => "10.0"
+}
+
+fn in_full(numerator: Int, denominator: Int) -> Text {
+  exactly_with_hint(ratio(numerator, denominator), " m")
+}
+
+test in_full {
+  0, 1         => "0 m"
+  5000, 1      => "5000 m"
+  -127, 5000   => "-0.0254 m"
+  1, 1024      => "0.0009765625 m"
+  1, 400000000 => "2.5e-9 m"
+  1250, 381    => "1250/381 m (about 3.280840)"
+  -1, 30       => "-1/30 m (about -0.03333333)"
+}
+
+test "a margin is rounded up" {
+  expect margin(ratio(1, 20)) == "0.050"
+  expect margin(ratio(1, 3)) == "0.34"
+  expect margin(ratio(161, 1)) == "1.7e2"
+}
+
+type Positive = Int where 1 <= it <= 1_000_000
+
+test "the last digit is out by less than 3, and one more would be a guess" (
+  reading: u16,
+  exponent: i8,
+  numerator: Positive,
+  denominator: Positive,
+) {
+  estimate = scaled("{reading}e{exponent}", numerator, denominator)
+  text = justified(estimate)
+  (value, place) = (Arithmetic.read_decimal(text), number(text).last_place)
+  allowed = Arithmetic.read_decimal("3e{place}")
+  expect Arithmetic.is_less(Arithmetic.subtract(value, estimate.low), allowed)
+  expect Arithmetic.is_less(Arithmetic.subtract(estimate.high, value), allowed)
+  expect not Arithmetic.is_less(
+    Arithmetic.subtract(estimate.high, estimate.low),
+    Arithmetic.read_decimal("0.5e{place}"),
+  )
+}
+
+test "a number that's written in full is the same number" (numerator: i32, denominator: Positive) {
+  exact = ratio(numerator, denominator)
+  expect Arithmetic.read_decimal(exactly(exact)) == exact
+}

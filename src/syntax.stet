@@ -1,4 +1,5 @@
 // A worksheet as it was written, before anything is worked out.
+import ./arithmetic { Arithmetic, Fraction }
 
 // A line of a worksheet, without its comment. Its place is a file and a number, as in "pump.txt:3".
 pub data Line { place: Text, text: Text }
@@ -10,6 +11,13 @@ pub fn Number.one() -> Number { Number { text: "1", last_place: 0 } }
 
 // An exact number, such as 0.0254 or 1/3.6. Its denominator isn't zero.
 pub data Ratio { numerator: Number, denominator: Number = Number.one() }
+
+pub fn Ratio.value(self) -> Fraction {
+  Arithmetic.divide(
+    Arithmetic.read_decimal(@numerator.text),
+    Arithmetic.read_decimal(@denominator.text),
+  )
+}
 
 pub data Term { name: Text, power: Int }
 

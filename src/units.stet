@@ -2,7 +2,7 @@
 import graph
 import ./arithmetic { Arithmetic, Fraction }
 import ./dimension { Dimension, PowerTooLarge }
-import ./syntax { Definition, Line, Ratio, Term, Unit }
+import ./syntax { Definition, Line, Term, Unit }
 
 const si_bases: List<Text> = ["m", "kg", "s", "A", "K", "mol", "cd"]
 
@@ -138,15 +138,8 @@ fn resolve(definitions: [Definition]) -> (Map<Text, Resolved>, List<Problem>) {
 fn measure_of(definition: Definition, resolved: Map<Text, Resolved>) -> Measure {
   match definition.meaning {
     :base => Measure { size: Fraction.whole(1), dimension: Dimension.of_base(definition.name) }
-    :multiple(factor, unit) => product(value_of(factor), unit.terms, resolved)
+    :multiple(factor, unit) => product(factor.value(), unit.terms, resolved)
   }
-}
-
-pub fn value_of(ratio: Ratio) -> Fraction {
-  Arithmetic.divide(
-    Arithmetic.read_decimal(ratio.numerator.text),
-    Arithmetic.read_decimal(ratio.denominator.text),
-  )
 }
 
 fn product(factor: Fraction, terms: [Term], resolved: Map<Text, Resolved>) -> Measure {

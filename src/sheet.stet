@@ -1,0 +1,111 @@
+// Works through the calculations from top to bottom.
+import ./dimension { PowerTooLarge }
+import ./estimate { BadDivisor, Estimate }
+import ./quantity { Mismatch, Quantity }
+import ./syntax { Calculation, Expression, Literal, Unit }
+import ./units { Unavailable, Units }
+
+pub type BadName =
+  | unknown(Text)
+  | withheld(Text)
+  | repeated(Text)
+  | ambiguous(name: Text, unit: Text)  // A calculation's name is written as part of a unit.
+
+pub type Refusal =
+  | name(BadName)
+  | unit(Unavailable)
+  | mismatch(Mismatch)
+  | divisor(BadDivisor)
+  | power_too_large
+
+// The reading is in the requested unit, and isn't rounded.
+pub data Answer { reading: Estimate, unit: Unit }
+
+pub type Outcome = step | answer(Answer) | refused(Refusal)
+
+pub data Row { calculation: Calculation, outcome: Outcome }
+
+// The calculations so far, by name.
+type Values = Map<Text, Value>
+type Value = known(Quantity) | withheld
+
+pub fn evaluate(calculations: [Calculation], units: Units) -> List<Row> {
+  var values = Map<Text, Value>(), rows = List<Row>()
+  for calculation in calculations {
+    var value = Value.withheld
+    outcome = {
+      if values.has(calculation.name) { fail BadName.repeated(calculation.name) }
+      quantity = value_of(calculation.expression, values, units)
+
+      // Later lines can use the quantity even if it can't be shown in the requested unit.
+      value = :known(quantity)
+      if calculation.requested is some(unit) {
+        Outcome.answer(answer(quantity, unit, units))
+      } else {
+        Outcome.step
+      }
+    } catch e {
+      Outcome.refused(match e {
+        BadName(bad) => :name(bad)
+        Unavailable(unavailable) => :unit(unavailable)
+        Mismatch(mismatch) => :mismatch(mismatch)
+        BadDivisor(divisor) => :divisor(divisor)
+        PowerTooLarge(_) => :power_too_large
+      })
+    }
+
+    values[calculation.name] = value
+    rows.push(Row { calculation, outcome })
+  }
+
+  rows
+}
+
+fn answer(quantity: Quantity, unit: Unit, units: Units) -> Answer {
+  Answer { reading: quantity.in_unit(units.measure(unit)), unit }
+}
+
+fn value_of(expression: Expression, values: Values, units: Units) -> Quantity {
+  match expression {
+    :literal(literal) => value_of_literal(literal, values, units)
+    :name(name) => match values.get(name) {
+      some(:known(quantity)) => quantity
+      some(:withheld) => fail BadName.withheld(name)
+      none => fail BadName.unknown(name)
+    }
+    :negated(inner) => value_of(inner, values, units).negated()
+    :power(base, exponent) => value_of(base, values, units).to_the(exponent)
+    :series(first, steps) => {
+      var total = value_of(first, values, units)
+      for (operator, operand) in steps {
+        next = value_of(operand, values, units)
+        total = match operator {
+          :add => total.plus(next)
+          :subtract => total.minus(next)
+          :multiply => total.times(next)
+          :divide => total.over(next)
+        }
+      }
+
+      total
+    }
+  }
+}
+
+fn value_of_literal(literal: Literal, values: Values, units: Units) -> Quantity {
+  // If d is both a calculation and a day, `100 m/d` could mean either.
+  unit = literal.unit
+  for at, term in unit.terms {
+    if at > 0 and values.has(term.name) and not unit.text.starts_with("(") {
+      fail BadName.ambiguous(term.name, unit.text)
+    }
+  }
+
+  measure = units.measure(unit)
+  reading = match literal.amount {
+    :measured(number) => Estimate.measured(number)
+    :exact(ratio) => Estimate.exact(ratio.value())
+  }
+
+  Quantity.of(reading, measure)
+}

@@ -1,0 +1,98 @@
+import ./parser
+
+const common = """
+  unit ft = 0.3048 m
+  unit d = 86400 s
+  unit bad = 1 m
+  unit bad = 2 m
+
+  """
+
+fn outcomes(text: Str) -> List<Outcome> {
+  worksheet = parser.parse([parser.File { name: "f", text: common + text }])
+  evaluate(worksheet.calculations, Units.new(worksheet.definitions)).map(row => row.outcome)
+}
+
+fn last_outcome(text: Str) -> Outcome { outcomes(text).last() else panic("no calculation") }
+
+fn last_value(text: Str) -> Text {
+  :answer(found) = last_outcome(text) else return "no answer"
+  found.reading.value.text
+}
+
+test last_value {
+  "x = 10 - 2 - 3 -> 1"                              => "5"
+  "x = 12 / 2 / 3 + 2 * -3^2 -> 1"                   => "-16"
+  "x = 0.1 + 0.2 -> 1"                               => "3/10"
+  "x = 1 m -> ft"                                    => "1250/381"
+  "v = 2.0 ft/s\nt = 1.5 d\nx = v * t -> ft"         => "259200"
+  "side = 3 ft\nx = side^2 + exact 1/2 ft^2 -> ft^2" => "19/2"
+  "d = 2 s\nx = 100 (m/d) -> m/d"                    => "100"
+  "d = 2 s\nx = 100 m / d -> m/s"                    => "50"
+  "x = 3 ft -> bad\ny = x -> ft"                     => "3"
+}
+
+test "a calculation that can't be defended is refused" {
+  expect last_outcome("x = 1 m + 1 s") is :refused(:mismatch(:sum_of(_, _)))
+  expect last_outcome("x = 0 * (1 m - 0)") is :refused(:mismatch(:difference_of(_, _)))
+  expect last_outcome("x = 1 m -> s") is :refused(:mismatch(:conversion(_, _)))
+  expect last_outcome("x = 1 bad -> m") == :refused(:unit(:withheld("bad")))
+  expect last_outcome("x = 1 m -> bad") == :refused(:unit(:withheld("bad")))
+  expect last_outcome("x = 1 yd") == :refused(:unit(:unknown("yd")))
+  expect last_outcome("x = x + 1") == :refused(:name(:unknown("x")))
+  expect last_outcome("x = 1 / 0") == :refused(:divisor(:zero))
+  expect last_outcome("x = (exact 1 m^9000000000)^9000000000") == :refused(:power_too_large)
+  expect last_outcome("d = 2 s\nx = 100 m/d") == :refused(:name(:ambiguous("d", "m/d")))
+}
+
+test "a refusal withholds the lines that use it, and no others" {
+  expect outcomes("a = 1 bad\nb = 2 * a\nc = 3 m")[1..] == [:refused(:name(:withheld("a"))), :step]
+}
+
+test "neither value of a repeated name is used below it" {
+  expect outcomes("a = 1\na = 2\nb = a")
+    == [:step, :refused(:name(:repeated("a"))), :refused(:name(:withheld("a")))]
+}
+
+// Formulas whose dimensions can be told by counting.
+type Formula =
+  | metres
+  | seconds
+  | sum(Formula, Formula)
+  | product(Formula, Formula)
+  | quotient(Formula, Formula)
+
+fn Formula.written(self) -> Text {
+  match self {
+    :metres => "exact 3 ft"
+    :seconds => "exact 2 d"
+    :sum(left, right) => "({left.written()} + {right.written()})"
+    :product(left, right) => "({left.written()} * {right.written()})"
+    :quotient(left, right) => "({left.written()} / {right.written()})"
+  }
+}
+
+// The powers of length and time, or none if any sum mixes dimensions.
+fn Formula.powers(self) -> (Int, Int)? {
+  match self {
+    :metres => (1, 0)
+    :seconds => (0, 1)
+    :sum(left, right) => if left.powers() == right.powers() { left.powers() } else { none }
+    :product(left, right) => {
+      (a, b) = (try left.powers(), try right.powers())
+      (a.0 + b.0, a.1 + b.1)
+    }
+    :quotient(left, right) => {
+      (a, b) = (try left.powers(), try right.powers())
+      (a.0 - b.0, a.1 - b.1)
+    }
+  }
+}
+
+test "a formula is answered just when all of its sums are of like quantities" (formula: Formula) {
+  if formula.powers() is some((length, time)) {
+    expect last_outcome("x = {formula.written()} -> m^{length}*s^{time}") is :answer(_)
+  } else {
+    expect last_outcome("x = {formula.written()}") is :refused(:mismatch(:sum_of(_, _)))
+  }
+}

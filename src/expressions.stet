@@ -47,7 +47,7 @@ fn read_operand(edit input: Scanner) -> Expression {
   if tokens.number_is_next(input) { return :literal(read_literal(edit input)) }
 
   name = tokens.eat_name(edit input)
-  if name.is_empty() { fail input.error("expected a number, a name or \"(\"") }
+  if name.is_empty() { fail input.error("expected a number, a name or `(`") }
   if name != "exact" { return :name(name) }
 
   ratio = tokens.read_ratio(edit input)

@@ -43,5 +43,5 @@ test reading_of {
   "3/4 in"            => "write exact before a fraction of a unit, or put spaces around / to divide"
   "2 m ^ 2"           => "put parentheses around what's raised to this power"
   "exact 2/3^2"       => "put parentheses around what's raised to this power"
-  "a *"               => "expected a number, a name or \"(\""
+  "a *"               => "expected a number, a name or `(`"
 }

@@ -40,7 +40,7 @@ fn read_line(edit input: Scanner, line: Line, edit worksheet: Worksheet) {
   } else if word is "unit" | "base" {
     worksheet.definitions.push(read_definition(edit input, word, line))
   } else {
-    fail input.error_at(0, "expected \"NAME =\", or a line that begins with unit or base")
+    fail input.error_at(0, "expected `NAME =`, or a line that begins with unit or base")
   }
 
   expect_end(edit input)

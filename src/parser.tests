@@ -39,7 +39,7 @@ test complaint {
   "unit a = m^0.5"                     => "f:1:12: expected a whole number for the exponent"
   "unit a = m^99999999999999999999"    => "f:1:12: this exponent is too large"
   "unit a = (m^9000000000)^9000000000" => "f:1:10: this exponent is too large"
-  "unit a = J/(kg*K"                   => "f:1:17: expected \")\" to end the unit"
+  "unit a = J/(kg*K"                   => "f:1:17: expected `)` to end the unit"
   "base\nbase a b"                     => "f:1:5: expected the unit's name\nf:2:8: expected the end of the line"
 }
 
@@ -52,7 +52,7 @@ test "a calculation may request a unit, and may be named like a keyword" {
 }
 
 test "a calculation that can't be read says why" {
-  expect complaint("x 3") == "f:1:1: expected \"NAME =\", or a line that begins with unit or base"
+  expect complaint("x 3") == "f:1:1: expected `NAME =`, or a line that begins with unit or base"
   expect complaint("exact = 3") == "f:1:1: a calculation can't be named exact"
   expect complaint("x = 3 m ->") == "f:1:11: expected a unit"
   expect complaint("x = 1 200 m") == "f:1:7: expected the end of the line"

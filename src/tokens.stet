@@ -104,7 +104,7 @@ fn read_terms(edit input: Scanner) -> List<Term> {
       group.push(Term { name: eat_name(edit input), power: 1 })
     } else if input.eat("(") {
       group = read_terms(edit input)
-      if not input.eat(")") { fail input.error("expected \")\" to end the unit") }
+      if not input.eat(")") { fail input.error("expected `)` to end the unit") }
     } else if not input.eat("1") {
       fail input.error("expected a unit")
     }

@@ -1,0 +1,33 @@
+import ./parser
+
+const common = """
+  unit in = 0.0254 m
+  unit gal = 231 in^3
+  unit L = 0.001 m^3
+  unit min = 60 s
+  unit h = 60 min
+  """
+
+fn report_on(text: Str) -> Text {
+  Report.of(parser.parse([
+    parser.File { name: "units", text: common },
+    parser.File { name: "f", text },
+  ])).text
+}
+
+fn first_line(text: Str) -> Text { report_on(text).cut('\n').0 }
+
+test first_line {
+  "x = 12.5 gal/min * 2.0 h -> L" => "x = 5.7e3 L"
+  "x = 100.0 m + 1.234 in -> m"   => "x = 100.0 m"
+  "x = 10.02 m - 10.00 m -> m"    => "x = 0.02 m"
+  "x = 3.0 m / 1.50 m -> 1"       => "x = 2.0"
+  "x = exact 1 gal -> L"          => "x = 3.785411784 L exactly"
+  "x = exact 1 m -> in"           => "x = 5000/127 in (about 39.37008) exactly"
+  "x = 1 gal + 2 h"               => "x is withheld: can't add s to m^3"
+  "x = 1 gal - 2"                 => "x is withheld: can't subtract a plain number from m^3"
+  "x = 1 gal/min -> L"            => "x is withheld: can't convert m^3/s to m^3"
+  "x = 1 / (1.1 m - 1.0 m)"       => "x is withheld: it divides by something that its measurements can't tell from zero"
+  "unit ft = 12 inch"             => "Unit ft is withheld: no unit is named inch"
+  "unit a = 2 a"                  => "Unit a is withheld: the definitions of a never come to base units"
+}

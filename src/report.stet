@@ -3,7 +3,7 @@ import ./digits
 import ./dimension { Dimension }
 import ./sheet { Answer, Refusal, Row }
 import ./syntax { Line, Worksheet }
-import ./units { Measure, Problem, Units }
+import ./units { Chain, Link, Problem, Units }
 
 pub data Report { text: Text, withheld_units: Size, withheld_calculations: Size }
 
@@ -27,19 +27,19 @@ pub fn Report.of(worksheet: Worksheet) -> Report {
 }
 
 fn problem_block(problem: Problem) -> Text {
-  (name, line) = (problem.definition.name, cited(problem.definition.line))
+  line = "  {cited(problem.definition.line)}\n"
   reason = match problem.fault {
-    :disagrees(first, second) => "two of its definitions disagree\n  1 {name} = {in_base_units(first)}\n  1 {name} = {in_base_units(second)}"
-    :undefined(other) => "no unit is named {other}"
-    :ungrounded(other) => "the definitions of {other} never come to base units"
-    :power_too_large => "a power is too large"
+    :disagrees(first, second) => "two chains disagree\n{chain_lines(first)}{chain_lines(second)}"
+    :undefined(other) => "no unit is named {other}\n{line}"
+    :ungrounded(other) => "the definitions of {other} never come to base units\n{line}"
+    :power_too_large => "a power is too large\n{line}"
   }
 
-  "Unit {name} is withheld: {reason}\n{line}"
+  "Unit {problem.definition.name} is withheld: {reason}"
 }
 
 fn row_block(row: Row) -> Text? {
-  (name, line) = (row.calculation.name, cited(row.calculation.line))
+  (name, line) = (row.calculation.name, "  {cited(row.calculation.line)}\n")
   match row.outcome {
     :step => none
     :answer(answer) => "{name} = {headline(answer)}\n{line}"
@@ -61,11 +61,29 @@ fn suffix(unit: Str) -> Text {
   if unit == "1" { "" } else { " {unit}" }
 }
 
-fn in_base_units(measure: Measure) -> Text {
-  digits.exactly_with_hint(measure.size, suffix(measure.dimension.text()))
+fn chain_lines(chain: Chain) -> Text {
+  size = digits.exactly_with_hint(chain.measure.size, suffix(chain.measure.dimension.text()))
+  factors = chain.links.map(link => factor_text(link))
+  width = factors.map(factor => factor.size).max() else 0
+
+  var lines = "  1 {chain.unit} = {size}\n"
+  for at, link in chain.links {
+    lines.add("    {factors[at].pad_end(width)}  {cited(link.line)}\n")
+  }
+
+  lines
 }
 
-fn cited(line: Line) -> Text { "  {line.place}: {line.text}\n" }
+// Such as "* 0.0254^3" or "/ (5/9)".
+fn factor_text(link: Link) -> Text {
+  operator = if link.power > 0 { "*" } else { "/" }
+  factor = digits.exactly(link.factor)
+  base = if factor.has('/') or factor.has('e') { "({factor})" } else { factor }
+  exponent = "{link.power}".trim_prefix("-")
+  if exponent == "1" { "{operator} {base}" } else { "{operator} {base}^{exponent}" }
+}
+
+fn cited(line: Line) -> Text { "{line.place}: {line.text}" }
 
 fn named(dimension: Dimension) -> Text {
   if dimension == Dimension.plain_number() { "a plain number" } else { dimension.text() }

@@ -9,11 +9,17 @@ const si_bases: List<Text> = ["m", "kg", "s", "A", "K", "mol", "cd"]
 // What one of a unit comes to in base units. Two definitions agree if their measures are equal.
 pub data Measure { size: Fraction, dimension: Dimension } where size.is_positive()
 
+// A definition's factor, and the power to which a chain raises it.
+pub data Link { factor: Fraction, power: Int, line: Line }
+
+// How a unit comes to base units. The product of the links is the measure's size.
+pub data Chain { unit: Text, measure: Measure, links: List<Link> }
+
 // Why a definition can't be used.
 pub type Fault =
-  | disagrees(Measure, Measure)  // The unit's first measure, and this definition's.
-  | undefined(Text)              // It names a unit that nothing defines.
-  | ungrounded(Text)             // It names a unit whose definitions never come to base units.
+  | disagrees(Chain, Chain)  // The unit's first chain, and this definition's.
+  | undefined(Text)          // It names a unit that nothing defines.
+  | ungrounded(Text)         // It names a unit whose definitions never come to base units.
   | power_too_large
 
 pub data Problem { definition: Definition, fault: Fault }
@@ -21,8 +27,9 @@ pub data Problem { definition: Definition, fault: Fault }
 // Why a calculation can't use a unit.
 pub type Unavailable = unknown(Text) | withheld(Text)
 
-// A unit's measure comes from the first of its definitions that can be worked out.
-data Resolved { measure: Measure }
+// A unit's measure comes from the first of its definitions that can be worked out. Its rank
+// is above those of the units which that definition names.
+data Resolved { measure: Measure, definition: Definition, rank: Size }
 
 pub type Units {
   resolved: Map<Text, Resolved>,
@@ -101,17 +108,21 @@ fn resolve(definitions: [Definition]) -> (Map<Text, Resolved>, List<Problem>) {
 
   while ready.pop_front() is some(at) {
     definition = definitions[at]
-    measure = measure_of(definition, resolved) catch PowerTooLarge(_) {
+    {
+      measure = measure_of(definition, resolved)
+      if resolved.get(definition.name) is some(first) {
+        if first.measure == measure { continue }
+        faults[at] =
+          :disagrees(chain_by(first.definition, resolved), chain_by(definition, resolved))
+        continue
+      }
+
+      resolved[definition.name] = Resolved { measure, definition, rank: resolved.size }
+    } catch PowerTooLarge(_) {
       faults[at] = :power_too_large
       continue
     }
 
-    if resolved.get(definition.name) is some(first) {
-      if first.measure != measure { faults[at] = :disagrees(first.measure, measure) }
-      continue
-    }
-
-    resolved[definition.name] = Resolved { measure }
     for user in users.get(definition.name) else [] {
       waiting[user] -= 1
       if waiting[user] == 0 { ready.push_back(user) }
@@ -135,10 +146,18 @@ fn resolve(definitions: [Definition]) -> (Map<Text, Resolved>, List<Problem>) {
   (resolved, problems)
 }
 
-fn measure_of(definition: Definition, resolved: Map<Text, Resolved>) -> Measure {
+fn factor_of(definition: Definition) -> Fraction {
   match definition.meaning {
-    :base => Measure { size: Fraction.whole(1), dimension: Dimension.of_base(definition.name) }
-    :multiple(factor, unit) => product(factor.value(), unit.terms, resolved)
+    :base => Fraction.whole(1)
+    :multiple(factor, _) => factor.value()
+  }
+}
+
+fn measure_of(definition: Definition, resolved: Map<Text, Resolved>) -> Measure {
+  size = factor_of(definition)
+  match definition.meaning {
+    :base => Measure { size, dimension: Dimension.of_base(definition.name) }
+    :multiple(_, unit) => product(size, unit.terms, resolved)
   }
 }
 
@@ -153,6 +172,41 @@ fn product(factor: Fraction, terms: [Term], resolved: Map<Text, Resolved>) -> Me
   Measure { size, dimension }
 }
 
+// The chain that begins with this definition.
+fn chain_by(definition: Definition, resolved: Map<Text, Resolved>) -> Chain {
+  first = Link { factor: factor_of(definition), power: 1, line: definition.line }
+  links = [first] + links_of(definition.terms(), resolved)
+  Chain { unit: definition.name, measure: measure_of(definition, resolved), links }
+}
+
+// Replaces each unit by its definition until only base units are left. Going down by rank, a unit's
+// power is complete by the time it's reached, so it gets one link however many routes lead to it.
+fn links_of(terms: [Term], resolved: Map<Text, Resolved>) -> List<Link> {
+  names = graph.reachable(
+    terms.map(term => term.name),
+    name => resolved[name].definition.terms().map(term => term.name),
+  )
+
+  var powers = Map<Text, Int>(), links = List<Link>()
+  add_powers(edit powers, terms, 1)
+  for name in names.keys().sorted_by(each => -resolved[each].rank) {
+    (definition, power) = (resolved[name].definition, powers[name])
+    add_powers(edit powers, definition.terms(), power)
+    if power != 0 and definition.meaning is not :base {
+      links.push(Link { factor: factor_of(definition), power, line: definition.line })
+    }
+  }
+
+  links
+}
+
+fn add_powers(edit powers: Map<Text, Int>, terms: [Term], exponent: Int) {
+  for term in terms {
+    edit power = powers.get_or_insert(term.name, 0)
+    power = term.power.checked_mul(exponent)?.checked_add(power) else fail PowerTooLarge {}
+  }
+}
+
 // This is the only way for a calculation to get a unit's measure.
 pub fn Units.measure(self, unit: Unit) -> Measure {
   claim if succeeds {
@@ -165,4 +219,9 @@ pub fn Units.measure(self, unit: Unit) -> Measure {
   }
 
   product(Fraction.whole(1), unit.terms, @resolved)
+}
+
+pub fn Units.chain(self, unit: Unit) -> Chain {
+  measure = @measure(unit)
+  Chain { unit: unit.text, measure, links: links_of(unit.terms, @resolved) }
 }

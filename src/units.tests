@@ -94,3 +94,23 @@ test "a unit is given just when all of its chains agree" (rules: List<Rule>) {
       == if size < 0 { "1/{2.pow(-size)} m" } else { "{2.pow(size)} m" }
   }
 }
+
+type Power = Int where -2 <= it <= 2
+type Layers = List<(Power, Power)> where it.size <= 5
+
+// Each unit is made of the two before it, so many routes lead to the first ones.
+test "a chain's factors multiply out to its size" (layers: Layers, outer: Power) {
+  var lines: List<Text> = ["unit u0 = 2 m", "unit u1 = 1/3 s"]
+  for at, (near, far) in layers {
+    lines.push("unit u{at + 2} = {at + 5}/7 u{at + 1}^{near}*u{at}^{far}")
+  }
+
+  chain = units_of(lines.reversed().join("\n")).chain(unit("u1^{outer}/u{layers.size + 1}"))
+  var total = Fraction.whole(1)
+  for link in chain.links {
+    total = Arithmetic.multiply(total, Arithmetic.power(link.factor, link.power))
+  }
+
+  expect total == chain.measure.size
+  expect Set.of(chain.links.map(link => link.line.place)).size == chain.links.size
+}

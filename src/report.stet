@@ -4,6 +4,7 @@ import ./dimension { Dimension }
 import ./sheet { Answer, Refusal, Row }
 import ./syntax { Line, Worksheet }
 import ./units { Chain, Link, Problem, Units }
+import ./working { Working }
 
 pub data Report { text: Text, withheld_units: Size, withheld_calculations: Size }
 
@@ -39,12 +40,20 @@ fn problem_block(problem: Problem) -> Text {
 }
 
 fn row_block(row: Row) -> Text? {
-  (name, line) = (row.calculation.name, "  {cited(row.calculation.line)}\n")
+  (name, line) = (row.calculation.name, row.calculation.line)
   match row.outcome {
     :step => none
-    :answer(answer) => "{name} = {headline(answer)}\n{line}"
-    :refused(refusal) => "{name} is withheld: {explained(refusal)}\n{line}"
+    :answer(answer) => "{name} = {headline(answer)}\n{working_lines(answer.working)}"
+    :refused(refusal) => "{name} is withheld: {explained(refusal)}\n  {cited(line)}\n"
   }
+}
+
+// A chain with no links is in base units already, and has nothing to show.
+fn working_lines(working: Working) -> Text {
+  lines = working.lines.map(line => "  {cited(line)}\n")
+  chains =
+    working.chains.filter(chain => not chain.links.is_empty()).map(chain => chain_lines(chain))
+  lines.join("") + chains.join("")
 }
 
 fn headline(answer: Answer) -> Text {

@@ -64,3 +64,36 @@ test "a chain may disagree with a base unit" {
 
     """
 }
+
+test "an answer shows the lines and the factors that it rests on" {
+  expect report_on("flow = 12.5 gal/min\nunused = 3 in\ntime = 2.0 h\nvolume = time * flow -> L")
+    == """
+      volume = 5.7e3 L
+        before rounding: 5678.117676 L, give or take 1.7e2 L
+        f:1: flow = 12.5 gal/min
+        f:3: time = 2.0 h
+        f:4: volume = time * flow -> L
+        1 h = 3600 s
+          * 60  units:5: unit h = 60 min
+          * 60  units:4: unit min = 60 s
+        1 gal/min = 0.0000630901964 m^3/s
+          * 231       units:2: unit gal = 231 in^3
+          / 60        units:4: unit min = 60 s
+          * 0.0254^3  units:1: unit in = 0.0254 m
+        1 L = 0.001 m^3
+          * 0.001  units:3: unit L = 0.001 m^3
+
+      """
+}
+
+test "an answer that uses another gets its unrounded value and its factors, but not its lines" {
+  expect report_on("a = 1.0 in\nb = a -> m\nc = b * 100 -> in").split_text("\n\n").last() == """
+    c = 1.0e2 in
+      before rounding: 100 in, give or take 5.0 in
+      f:2: b = a -> m
+      f:3: c = b * 100 -> in
+      1 in = 0.0254 m
+        * 0.0254  units:1: unit in = 0.0254 m
+
+    """
+}

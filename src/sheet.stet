@@ -4,6 +4,7 @@ import ./estimate { BadDivisor, Estimate }
 import ./quantity { Mismatch, Quantity }
 import ./syntax { Calculation, Expression, Literal, Unit }
 import ./units { Unavailable, Units }
+import ./working { Trail, Working }
 
 pub type BadName =
   | unknown(Text)
@@ -19,7 +20,7 @@ pub type Refusal =
   | power_too_large
 
 // The reading is in the requested unit, and isn't rounded.
-pub data Answer { reading: Estimate, unit: Unit }
+pub data Answer { reading: Estimate, unit: Unit, working: Working }
 
 pub type Outcome = step | answer(Answer) | refused(Refusal)
 
@@ -30,7 +31,7 @@ type Values = Map<Text, Value>
 type Value = known(Quantity) | withheld
 
 pub fn evaluate(calculations: [Calculation], units: Units) -> List<Row> {
-  var values = Map<Text, Value>(), rows = List<Row>()
+  var values = Map<Text, Value>(), trail = Trail.new(), rows = List<Row>()
   for calculation in calculations {
     var value = Value.withheld
     outcome = {
@@ -39,8 +40,10 @@ pub fn evaluate(calculations: [Calculation], units: Units) -> List<Row> {
 
       // Later lines can use the quantity even if it can't be shown in the requested unit.
       value = :known(quantity)
+      trail.add(calculation)
       if calculation.requested is some(unit) {
-        Outcome.answer(answer(quantity, unit, units))
+        reading = quantity.in_unit(units.measure(unit))
+        Outcome.answer(Answer { reading, unit, working: trail.show(calculation.name, unit, units) })
       } else {
         Outcome.step
       }
@@ -59,10 +62,6 @@ pub fn evaluate(calculations: [Calculation], units: Units) -> List<Row> {
   }
 
   rows
-}
-
-fn answer(quantity: Quantity, unit: Unit, units: Units) -> Answer {
-  Answer { reading: quantity.in_unit(units.measure(unit)), unit }
 }
 
 fn value_of(expression: Expression, values: Values, units: Units) -> Quantity {

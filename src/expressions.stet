@@ -28,7 +28,17 @@ fn read_product(edit input: Scanner) -> Expression {
 fn read_signed(edit input: Scanner) -> Expression {
   max_depth 1000  // This keeps the stack from overflowing.
 
-  if input.eat_token("-") { return :negated(read_signed(edit input)) }
+  if input.eat_token("-") {
+    // In -40 degC the sign belongs to the reading, since a temperature can't be negated.
+    _ = input.skip_to_token()
+    is_on_number = tokens.number_is_next(input)
+    inner = read_signed(edit input)
+    if is_on_number and inner is :literal(Literal { amount: :measured(number), unit }) {
+      return :literal(Literal { amount: :measured(number.negated()), unit })
+    }
+
+    return :negated(inner)
+  }
 
   base = read_operand(edit input)
   if not input.eat_token("^") { return base }

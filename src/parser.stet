@@ -57,6 +57,7 @@ fn read_calculation(edit input: Scanner, name: Str, line: Line) -> Calculation {
 fn read_definition(edit input: Scanner, keyword: Str, line: Line) -> Definition {
   name = tokens.eat_name(edit input)
   if name.is_empty() { fail input.error("expected the unit's name") }
+  if name == "delta" { fail input.error_at(0, "a unit can't be named delta") }
 
   meaning: Meaning = if keyword == "base" { :base } else { read_multiple(edit input) }
   Definition { name, meaning, line }

@@ -33,6 +33,8 @@ fn problem_block(problem: Problem) -> Text {
     :disagrees(first, second) => "two chains disagree\n{chain_lines(first)}{chain_lines(second)}"
     :undefined(other) => "no unit is named {other}\n{line}"
     :ungrounded(other) => "the definitions of {other} never come to base units\n{line}"
+    :multiple_of_scale(other) =>
+      "{other} is a temperature scale, and one of its degrees is delta {other}\n{line}"
     :power_too_large => "a power is too large\n{line}"
   }
 
@@ -110,6 +112,16 @@ fn explained(refusal: Refusal) -> Text {
     :mismatch(:sum_of(left, right)) => "can't add {named(right)} to {named(left)}"
     :mismatch(:difference_of(left, right)) => "can't subtract {named(right)} from {named(left)}"
     :mismatch(:conversion(from, to)) => "can't convert {named(from)} to {named(to)}"
+    :mismatch(:sum_of_temperatures) =>
+      "can't add two temperatures; a difference is written as in 5 delta K"
+    :mismatch(:temperature_from_difference) =>
+      "can't subtract a temperature from a temperature difference"
+    :mismatch(:scaled_temperature) => "a temperature can't be multiplied, divided or negated; use a difference, such as (T - exact 0 K)"
+    :mismatch(:temperature_as_difference) =>
+      "it's a temperature, and the requested unit is for differences"
+    :mismatch(:difference_as_temperature) =>
+      "it's a temperature difference, so put delta before the requested unit"
+    :below_absolute_zero => "it has a temperature below absolute zero"
     :divisor(:zero) => "it divides by zero"
     :divisor(:may_be_zero) => "it divides by something that its measurements can't tell from zero"
     :power_too_large => "a power is too large"

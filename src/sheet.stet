@@ -18,6 +18,9 @@ pub type Refusal =
   | mismatch(Mismatch)
   | divisor(BadDivisor)
   | power_too_large
+  | below_absolute_zero
+
+type BelowAbsoluteZero {}
 
 // The reading is in the requested unit, and isn't rounded.
 pub data Answer { reading: Estimate, unit: Unit, working: Working }
@@ -36,7 +39,7 @@ pub fn evaluate(calculations: [Calculation], units: Units) -> List<Row> {
     var value = Value.withheld
     outcome = {
       if values.has(calculation.name) { fail BadName.repeated(calculation.name) }
-      quantity = value_of(calculation.expression, values, units)
+      quantity = physical(value_of(calculation.expression, values, units))
 
       // Later lines can use the quantity even if it can't be shown in the requested unit.
       value = :known(quantity)
@@ -54,6 +57,7 @@ pub fn evaluate(calculations: [Calculation], units: Units) -> List<Row> {
         Mismatch(mismatch) => :mismatch(mismatch)
         BadDivisor(divisor) => :divisor(divisor)
         PowerTooLarge(_) => :power_too_large
+        BelowAbsoluteZero(_) => :below_absolute_zero
       })
     }
 
@@ -106,5 +110,10 @@ fn value_of_literal(literal: Literal, values: Values, units: Units) -> Quantity 
     :exact(ratio) => Estimate.exact(ratio.value())
   }
 
-  Quantity.of(reading, measure)
+  physical(Quantity.of(reading, measure))
+}
+
+fn physical(take quantity: Quantity) -> Quantity {
+  if quantity.is_below_absolute_zero() { fail BelowAbsoluteZero {} }
+  quantity
 }

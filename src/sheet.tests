@@ -96,3 +96,28 @@ test "a formula is answered just when all of its sums are of like quantities" (f
     expect last_outcome("x = {formula.written()}") is :refused(:mismatch(:sum_of(_, _)))
   }
 }
+
+test "temperatures and differences combine as points and distances do" {
+  expect last_value("x = 300 K - 280 K -> delta K") == "20"
+  expect last_value("x = 300 K - 280 delta K -> K") == "20"
+  expect last_value("x = 5 delta K + 300 K -> K") == "305"
+  expect last_value("x = 300 K + (310 K - 300 K) / 2 -> K") == "305"
+  expect last_value("x = 2 K/s * 10 s -> delta K") == "20"
+  expect last_value("x = 2 m/K * (300 K - exact 0 K) -> m") == "600"
+}
+
+test "a temperature is never taken for a difference, or the reverse" {
+  expect last_outcome("x = 300 K + 5 K") == :refused(:mismatch(:sum_of_temperatures))
+  expect last_outcome("x = 5 delta K - 3 K") == :refused(:mismatch(:temperature_from_difference))
+  expect last_outcome("x = 300 K -> delta K") == :refused(:mismatch(:temperature_as_difference))
+  expect last_outcome("x = 9 K - 5 K -> K") == :refused(:mismatch(:difference_as_temperature))
+
+  formula = each("2 * T", "T * 2", "T / 2", "2 / T", "T^2", "-T")
+  expect last_outcome("T = 300 K\nx = {formula}") == :refused(:mismatch(:scaled_temperature))
+}
+
+test "nothing is colder than absolute zero" {
+  expect last_outcome("x = 5 K - -1 K") == :refused(:below_absolute_zero)
+  expect last_outcome("x = 5 K - 6 delta K") == :refused(:below_absolute_zero)
+  expect last_value("x = 5 K - 5 delta K -> K") == "0"
+}

@@ -9,6 +9,10 @@ pub data Number { text: Text, last_place: Int }
 
 pub fn Number.one() -> Number { Number { text: "1", last_place: 0 } }
 
+pub fn Number.negated(self) -> Number {
+  Number { ..self, text: if @text.strip_prefix("-") is some(size) { size } else { "-{@text}" } }
+}
+
 // An exact number, such as 0.0254 or 1/3.6. Its denominator isn't zero.
 pub data Ratio { numerator: Number, denominator: Number = Number.one() }
 
@@ -21,8 +25,8 @@ pub fn Ratio.value(self) -> Fraction {
 
 pub data Term { name: Text, power: Int }
 
-// A product of powers of named units, such as J/(kg*K).
-pub data Unit { text: Text, terms: List<Term> }
+// A product of powers of named units, such as J/(kg*K). It may have the word delta before it.
+pub data Unit { text: Text, terms: List<Term>, is_delta: Bool = false }
 
 pub fn Unit.plain_number() -> Unit { Unit { text: "1", terms: [] } }
 

@@ -62,8 +62,14 @@ pub fn is_zero(number: Number) -> Bool {
   number.text.lower_ascii().cut('e').0.bytes.all(byte => byte is '0' | '.' | '-')
 }
 
+// Reads a decimal or a fraction, which may be negative.
 pub fn read_ratio(edit input: Scanner) -> Ratio {
-  numerator = read_number(edit input)
+  numerator = if input.eat_token("-") {
+    read_number(edit input).negated()
+  } else {
+    read_number(edit input)
+  }
+
   if not digit_follows(input, "/") and not digit_follows(input, "/.") { return Ratio { numerator } }
 
   input.expect_token("/")
@@ -85,12 +91,19 @@ pub fn eat_unit(edit input: Scanner) -> Unit? {
   if term_follows(input, "") or term_follows(input, "1/") { read_unit(edit input) } else { none }
 }
 
-// A unit has no spaces in it. That's how `2 m/s * time` shows where its unit ends.
+// A unit has no spaces in it, except after delta. That's how `2 m/s * time` shows where it ends.
 pub fn read_unit(edit input: Scanner) -> Unit {
   _ = input.skip_to_token()
   start = input.offset()
+  var ahead = copy input
+  is_delta = eat_name(edit ahead) == "delta"
+  if is_delta {
+    input = ahead
+    _ = input.skip_to_token()
+  }
+
   terms = read_terms(edit input)
-  Unit { text: input.text_since(start), terms }
+  Unit { text: input.text_since(start).words().list().join(" "), terms, is_delta }
 }
 
 fn read_terms(edit input: Scanner) -> List<Term> {

@@ -7,7 +7,11 @@ import ./syntax { Definition, Line, Term, Unit }
 const si_bases: List<Text> = ["m", "kg", "s", "A", "K", "mol", "cd"]
 
 // What one of a unit comes to in base units. Two definitions agree if their measures are equal.
-pub data Measure { size: Fraction, dimension: Dimension } where size.is_positive()
+pub data Measure {
+  size: Fraction,
+  dimension: Dimension,
+  zero: Fraction? = none,  // Only for a temperature scale: the kelvins at which it reads 0.
+} where size.is_positive()
 
 // A definition's factor, and the power to which a chain raises it.
 pub data Link { factor: Fraction, power: Int, line: Line }
@@ -20,6 +24,7 @@ pub type Fault =
   | disagrees(Chain, Chain)  // The unit's first chain, and this definition's.
   | undefined(Text)          // It names a unit that nothing defines.
   | ungrounded(Text)         // It names a unit whose definitions never come to base units.
+  | multiple_of_scale(Text)  // It doesn't say whether it's a temperature or a difference.
   | power_too_large
 
 pub data Problem { definition: Definition, fault: Fault }
@@ -108,6 +113,11 @@ fn resolve(definitions: [Definition]) -> (Map<Text, Resolved>, List<Problem>) {
 
   while ready.pop_front() is some(at) {
     definition = definitions[at]
+    if flaw_in(definition, resolved) is some(fault) {
+      faults[at] = fault
+      continue
+    }
+
     {
       measure = measure_of(definition, resolved)
       if resolved.get(definition.name) is some(first) {
@@ -146,6 +156,20 @@ fn resolve(definitions: [Definition]) -> (Map<Text, Resolved>, List<Problem>) {
   (resolved, problems)
 }
 
+fn flaw_in(definition: Definition, resolved: Map<Text, Resolved>) -> Fault? {
+  match definition.meaning {
+    :base => none
+    :multiple(_, unit) => zero_of(unit, resolved).map(_ => Fault.multiple_of_scale(unit.text))
+  }
+}
+
+// A scale's name means a temperature only when it stands alone. After delta, or in a unit such as
+// J/(kg*K), it means one of its degrees.
+fn zero_of(unit: Unit, resolved: Map<Text, Resolved>) -> Fraction? {
+  [term] = unit.terms else return none
+  if unit.is_delta or term.power != 1 { none } else { resolved[term.name].measure.zero }
+}
+
 fn factor_of(definition: Definition) -> Fraction {
   match definition.meaning {
     :base => Fraction.whole(1)
@@ -156,7 +180,11 @@ fn factor_of(definition: Definition) -> Fraction {
 fn measure_of(definition: Definition, resolved: Map<Text, Resolved>) -> Measure {
   size = factor_of(definition)
   match definition.meaning {
-    :base => Measure { size, dimension: Dimension.of_base(definition.name) }
+    :base => Measure {
+      size,
+      dimension: Dimension.of_base(definition.name),
+      zero: if definition.name == "K" { Fraction.whole(0) } else { none },
+    }
     :multiple(_, unit) => product(size, unit.terms, resolved)
   }
 }
@@ -218,7 +246,7 @@ pub fn Units.measure(self, unit: Unit) -> Measure {
     if not @resolved.has(term.name) { fail Unavailable.unknown(term.name) }
   }
 
-  product(Fraction.whole(1), unit.terms, @resolved)
+  Measure { ..product(Fraction.whole(1), unit.terms, @resolved), zero: zero_of(unit, @resolved) }
 }
 
 pub fn Units.chain(self, unit: Unit) -> Chain {

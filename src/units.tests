@@ -114,3 +114,9 @@ test "a chain's factors multiply out to its size" (layers: Layers, outer: Power)
   expect total == chain.measure.size
   expect Set.of(chain.links.map(link => link.line.place)).size == chain.links.size
 }
+
+test "a unit may be a multiple of a degree, but not of a temperature" {
+  units = units_of("unit R = 5/9 K\nunit mK = 0.001 delta K")
+  expect units.problems.map(problem => problem.fault) == [:multiple_of_scale("K")]
+  expect units.measure(unit("mK")).zero is none and units.measure(unit("K")).zero is not none
+}

@@ -1,7 +1,9 @@
 // Reads a worksheet, which has one definition or calculation on each line.
 import scan { Scanner }
 import ./expressions
-import ./syntax { Calculation, Definition, Line, Meaning, Ratio, Number, Unit, Worksheet }
+import ./syntax {
+  Calculation, Definition, FixedPoint, Line, Meaning, Number, Ratio, Scale, Unit, Worksheet,
+}
 import ./tokens
 
 pub data File { name: Text, text: Text }
@@ -37,10 +39,10 @@ fn read_line(edit input: Scanner, line: Line, edit worksheet: Worksheet) {
   word = tokens.eat_name(edit input)
   if not word.is_empty() and input.eat_token("=") {
     worksheet.calculations.push(read_calculation(edit input, word, line))
-  } else if word is "unit" | "base" {
+  } else if word is "unit" | "scale" | "base" {
     worksheet.definitions.push(read_definition(edit input, word, line))
   } else {
-    fail input.error_at(0, "expected `NAME =`, or a line that begins with unit or base")
+    fail input.error_at(0, "expected `NAME =`, or a line that begins with unit, scale or base")
   }
 
   expect_end(edit input)
@@ -59,7 +61,12 @@ fn read_definition(edit input: Scanner, keyword: Str, line: Line) -> Definition 
   if name.is_empty() { fail input.error("expected the unit's name") }
   if name == "delta" { fail input.error_at(0, "a unit can't be named delta") }
 
-  meaning: Meaning = if keyword == "base" { :base } else { read_multiple(edit input) }
+  meaning: Meaning = match keyword {
+    "unit" => read_multiple(edit input)
+    "scale" => :scale(read_scale(edit input))
+    else => :base
+  }
+
   Definition { name, meaning, line }
 }
 
@@ -87,4 +94,23 @@ fn read_multiple(edit input: Scanner) -> Meaning {
   if tokens.is_zero(factor.numerator) { fail input.error_at(start, "a unit can't be zero") }
 
   :multiple(factor, tokens.eat_unit(edit input) else Unit.plain_number())
+}
+
+// Reads ": 32 = 0 degC, 212 = 100 degC".
+fn read_scale(edit input: Scanner) -> Scale {
+  input.expect_token(":")
+  (first, known) = read_fixed_point(edit input)
+  input.expect_token(",")
+  (second, known_again) = read_fixed_point(edit input)
+  if known_again != known { fail input.error("expected both points to be in {known}") }
+  Scale { known, first, second }
+}
+
+fn read_fixed_point(edit input: Scanner) -> (FixedPoint, Text) {
+  reading = tokens.read_ratio(edit input)
+  input.expect_token("=")
+  known_reading = tokens.read_ratio(edit input)
+  known = tokens.eat_name(edit input)
+  if known.is_empty() { fail input.error("expected the name of a temperature scale") }
+  (FixedPoint { reading, known_reading }, known)
 }

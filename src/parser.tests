@@ -8,19 +8,21 @@ fn complaint(text: Str) -> Text {
 fn meaning(text: Str) -> Text {
   match parse_text(text).definitions[0].meaning {
     :base => "base"
+    :scale(scale) => "{scale.first.reading.numerator.text} is {scale.first.known_reading.numerator.text} {scale.known}"
     :multiple(factor, unit) =>
       "{factor.numerator.text} over {factor.denominator.text} of {unit.text}"
   }
 }
 
 test meaning {
-  "base USD"             => "base"
-  "unit ft = 12 in"      => "12 over 1 of in"
-  "unit kph = 1/3.6 m/s" => "1 over 3.6 of m/s"
-  "unit N = kg*m/s^2"    => "1 over 1 of kg*m/s^2"
-  "unit Hz = 1/s"        => "1 over 1 of 1/s"
-  "unit rpm = 1/60 1/s"  => "1 over 60 of 1/s"
-  "unit % = 1e-2"        => "1e-2 over 1 of 1"
+  "base USD"                             => "base"
+  "unit ft = 12 in"                      => "12 over 1 of in"
+  "unit kph = 1/3.6 m/s"                 => "1 over 3.6 of m/s"
+  "unit N = kg*m/s^2"                    => "1 over 1 of kg*m/s^2"
+  "unit Hz = 1/s"                        => "1 over 1 of 1/s"
+  "unit rpm = 1/60 1/s"                  => "1 over 60 of 1/s"
+  "scale C: -273.15 = 0 K, 0 = 273.15 K" => "-273.15 is 0 K"
+  "unit % = 1e-2"                        => "1e-2 over 1 of 1"
 }
 
 test "comments, blank lines, tabs and Windows line ends are passed over" {
@@ -40,6 +42,8 @@ test complaint {
   "unit a = m^99999999999999999999"    => "f:1:12: this exponent is too large"
   "unit a = (m^9000000000)^9000000000" => "f:1:10: this exponent is too large"
   "unit a = J/(kg*K"                   => "f:1:17: expected `)` to end the unit"
+  "unit delta = 1 m"                   => "f:1:1: a unit can't be named delta"
+  "scale F: 32 = 0 C, 212 = 373.15 K"  => "f:1:34: expected both points to be in C"
   "base\nbase a b"                     => "f:1:5: expected the unit's name\nf:2:8: expected the end of the line"
 }
 
@@ -52,7 +56,8 @@ test "a calculation may request a unit, and may be named like a keyword" {
 }
 
 test "a calculation that can't be read says why" {
-  expect complaint("x 3") == "f:1:1: expected `NAME =`, or a line that begins with unit or base"
+  expect complaint("x 3")
+    == "f:1:1: expected `NAME =`, or a line that begins with unit, scale or base"
   expect complaint("exact = 3") == "f:1:1: a calculation can't be named exact"
   expect complaint("x = 3 m ->") == "f:1:11: expected a unit"
   expect complaint("x = 1 200 m") == "f:1:7: expected the end of the line"

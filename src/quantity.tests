@@ -42,3 +42,17 @@ test "converting to another unit and back gives the starting value" (
   converted = Quantity.of(start, first).in_unit(second)
   expect Quantity.of(converted, second).in_unit(first) == start
 }
+
+test "converting a temperature to another scale and back gives the starting value" (
+  digits: Int,
+  degree: Factor,
+  zero: Int,
+  other_degree: Factor,
+  other_zero: Int,
+) {
+  first = Measure { ..unit("{degree}e-3", "K"), zero: Arithmetic.read_decimal("{zero}e-2") }
+  second = Measure { ..unit("{other_degree}e-1", "K"), zero: Fraction.whole(other_zero) }
+  start = Estimate.measured(Number { text: "{digits}e-1", last_place: -1 })
+  converted = Quantity.of(start, first).in_unit(second)
+  expect Quantity.of(converted, second).in_unit(first) == start
+}

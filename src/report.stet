@@ -3,7 +3,7 @@ import ./digits
 import ./dimension { Dimension }
 import ./sheet { Answer, Refusal, Row }
 import ./syntax { Line, Worksheet }
-import ./units { Chain, Link, Problem, Units }
+import ./units { Chain, Link, Measure, Problem, Units }
 import ./working { Working }
 
 pub data Report { text: Text, withheld_units: Size, withheld_calculations: Size }
@@ -35,6 +35,8 @@ fn problem_block(problem: Problem) -> Text {
     :ungrounded(other) => "the definitions of {other} never come to base units\n{line}"
     :multiple_of_scale(other) =>
       "{other} is a temperature scale, and one of its degrees is delta {other}\n{line}"
+    :not_a_scale(other) => "{other} isn't a temperature scale\n{line}"
+    :not_rising => "the warmer of its two points must have the higher reading\n{line}"
     :power_too_large => "a power is too large\n{line}"
   }
 
@@ -72,12 +74,21 @@ fn suffix(unit: Str) -> Text {
   if unit == "1" { "" } else { " {unit}" }
 }
 
+fn equation(unit: Str, measure: Measure) -> Text {
+  is_degree = measure.dimension == Dimension.of_base("K")
+  size = digits.exactly_with_hint(
+    measure.size,
+    if is_degree { " delta K" } else { suffix(measure.dimension.text()) },
+  )
+  zero = measure.zero else return "1 {unit} = {size}"
+  "1 delta {unit} = {size}, and 0 {unit} = {digits.exactly_with_hint(zero, " K")}"
+}
+
 fn chain_lines(chain: Chain) -> Text {
-  size = digits.exactly_with_hint(chain.measure.size, suffix(chain.measure.dimension.text()))
   factors = chain.links.map(link => factor_text(link))
   width = factors.map(factor => factor.size).max() else 0
 
-  var lines = "  1 {chain.unit} = {size}\n"
+  var lines = "  {equation(chain.unit, chain.measure)}\n"
   for at, link in chain.links {
     lines.add("    {factors[at].pad_end(width)}  {cited(link.line)}\n")
   }

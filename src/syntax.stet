@@ -30,9 +30,15 @@ pub data Unit { text: Text, terms: List<Term>, is_delta: Bool = false }
 
 pub fn Unit.plain_number() -> Unit { Unit { text: "1", terms: [] } }
 
+// A reading on a new temperature scale, and the same temperature on a known one.
+pub data FixedPoint { reading: Ratio, known_reading: Ratio }
+
+pub data Scale { known: Text, first: FixedPoint, second: FixedPoint }
+
 pub type Meaning =
   | base                   // base USD
   | multiple(Ratio, Unit)  // unit ft = 12 in
+  | scale(Scale)           // scale degF: 32 = 0 degC, 212 = 100 degC
 
 pub data Definition { name: Text, meaning: Meaning, line: Line }
 
@@ -41,6 +47,7 @@ pub fn Definition.terms(self) -> List<Term> {
   match @meaning {
     :base => []
     :multiple(_, unit) => unit.terms
+    :scale(scale) => [Term { name: scale.known, power: 1 }]
   }
 }
 

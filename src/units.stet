@@ -2,7 +2,7 @@
 import graph
 import ./arithmetic { Arithmetic, Fraction }
 import ./dimension { Dimension, PowerTooLarge }
-import ./syntax { Definition, Line, Term, Unit }
+import ./syntax { Definition, Line, Scale, Term, Unit }
 
 const si_bases: List<Text> = ["m", "kg", "s", "A", "K", "mol", "cd"]
 
@@ -25,6 +25,8 @@ pub type Fault =
   | undefined(Text)          // It names a unit that nothing defines.
   | ungrounded(Text)         // It names a unit whose definitions never come to base units.
   | multiple_of_scale(Text)  // It doesn't say whether it's a temperature or a difference.
+  | not_a_scale(Text)        // A scale's fixed points are in a unit that isn't one.
+  | not_rising               // A scale's readings don't go up with the temperature.
   | power_too_large
 
 pub data Problem { definition: Definition, fault: Fault }
@@ -160,6 +162,11 @@ fn flaw_in(definition: Definition, resolved: Map<Text, Resolved>) -> Fault? {
   match definition.meaning {
     :base => none
     :multiple(_, unit) => zero_of(unit, resolved).map(_ => Fault.multiple_of_scale(unit.text))
+    :scale(scale) => {
+      if resolved[scale.known].measure.zero is none { return :not_a_scale(scale.known) }
+      (rise, known_rise) = rises(scale)
+      if Arithmetic.multiply(rise, known_rise).is_positive() { none } else { :not_rising }
+    }
   }
 }
 
@@ -170,22 +177,43 @@ fn zero_of(unit: Unit, resolved: Map<Text, Resolved>) -> Fraction? {
   if unit.is_delta or term.power != 1 { none } else { resolved[term.name].measure.zero }
 }
 
+// How far apart the fixed points are on the new scale, and on the known one.
+fn rises(scale: Scale) -> (Fraction, Fraction) {
+  rise = Arithmetic.subtract(scale.second.reading.value(), scale.first.reading.value())
+  (rise, Arithmetic.subtract(scale.second.known_reading.value(), scale.first.known_reading.value()))
+}
+
 fn factor_of(definition: Definition) -> Fraction {
   match definition.meaning {
     :base => Fraction.whole(1)
     :multiple(factor, _) => factor.value()
+    :scale(scale) => {
+      (rise, known_rise) = rises(scale)
+      Arithmetic.divide(known_rise, rise)
+    }
   }
 }
 
 fn measure_of(definition: Definition, resolved: Map<Text, Resolved>) -> Measure {
-  size = factor_of(definition)
+  factor = factor_of(definition)
   match definition.meaning {
     :base => Measure {
-      size,
+      size: factor,
       dimension: Dimension.of_base(definition.name),
       zero: if definition.name == "K" { Fraction.whole(0) } else { none },
     }
-    :multiple(_, unit) => product(size, unit.terms, resolved)
+    :multiple(_, unit) => product(factor, unit.terms, resolved)
+    :scale(scale) => {
+      known = resolved[scale.known].measure
+      known_zero = known.zero else panic("flaw_in checked that it's a scale")
+      kelvins = Arithmetic.add(
+        known_zero,
+        Arithmetic.multiply(scale.first.known_reading.value(), known.size),
+      )
+      degree = Arithmetic.multiply(factor, known.size)
+      zero = Arithmetic.subtract(kelvins, Arithmetic.multiply(scale.first.reading.value(), degree))
+      Measure { size: degree, dimension: known.dimension, zero }
+    }
   }
 }
 

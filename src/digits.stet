@@ -11,9 +11,9 @@ pub fn exactly(number: Fraction) -> Text {
   rounded(number, -places)
 }
 
-// Like `exactly`, but a fraction is followed by its rough size.
-pub fn exactly_with_hint(number: Fraction, unit_suffix: Str) -> Text {
-  text = exactly(number) + unit_suffix
+// Writes a number in full, then the suffix, and then a fraction's rough size.
+pub fn exactly_with_hint(number: Fraction, suffix: Str) -> Text {
+  text = exactly(number) + suffix
   if Arithmetic.decimal_places(number) is not none { return text }
   "{text} (about {rounded(number, Arithmetic.first_place(number) + 1 - hint_digits)})"
 }

@@ -62,9 +62,11 @@ fn working_lines(working: Working) -> Text {
 
 fn headline(answer: Answer) -> Text {
   (reading, unit) = (answer.reading, suffix(answer.unit.text))
-  unrounded = digits.exactly_with_hint(reading.value, unit)
-  if reading.is_exact() { return "{unrounded} exactly" }
+  if reading.is_exact() {
+    return digits.exactly_with_hint(reading.value, "{unit} exactly")
+  }
 
+  unrounded = digits.exactly_with_hint(reading.value, unit)
   margin = digits.margin(reading.margin())
   "{digits.justified(reading)}{unit}\n  before rounding: {unrounded}, give or take {margin}{unit}"
 }

@@ -23,7 +23,7 @@ test first_line {
   "x = 10.02 m - 10.00 m -> m"    => "x = 0.02 m"
   "x = 3.0 m / 1.50 m -> 1"       => "x = 2.0"
   "x = exact 1 gal -> L"          => "x = 3.785411784 L exactly"
-  "x = exact 1 m -> in"           => "x = 5000/127 in (about 39.37008) exactly"
+  "x = exact 1 m -> in"           => "x = 5000/127 in exactly (about 39.37008)"
   "x = 1 gal + 2 h"               => "x is withheld: can't add s to m^3"
   "x = 1 gal - 2"                 => "x is withheld: can't subtract a plain number from m^3"
   "x = 1 gal/min -> L"            => "x is withheld: can't convert m^3/s to m^3"

@@ -135,3 +135,23 @@ test "scales disagree if only their zeros do" {
 
     """
 }
+
+const example_units: [u8] = embed "../examples/units.txt"
+const example_sheet: [u8] = embed "../examples/pump.txt"
+
+fn headlines_with_example_units(text: Str) -> List<Text> {
+  file = parser.File { name: "f", text: "{example_units.utf8_lossy()}\n{text}" }
+  Report.of(parser.parse([file])).text.split_text("\n\n").map(block => "{block.cut('\n').0}")
+}
+
+expect headlines_with_example_units(example_sheet.utf8_lossy())
+  == ["volume = 5.7e3 L", "rise = 26.5 delta degC", "heat = 87 kW"]
+
+// The right-hand sides are the factors in NIST Special Publication 811.
+test headlines_with_example_units {
+  "x = exact 1 mi -> km"                   => ["x = 1.609344 km exactly"]
+  "x = exact 1 lbf -> N"                   => ["x = 4.4482216152605 N exactly"]
+  "x = exact 1 Btu/(lb*degF) -> kJ/(kg*K)" => ["x = 4.1868 kJ/(kg*K) exactly"]
+  "x = 1.000000 psi -> kPa"                => ["x = 6.89476 kPa"]
+  "x = 1.000000 bbl -> L"                  => ["x = 158.9873 L"]
+}

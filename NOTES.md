@@ -21,3 +21,20 @@ SPEC.md is a short brief. These are the choices that its owner is likeliest to w
 4. A temperature is never taken for a temperature difference, or a difference for a temperature.
 5. An answer never has more digits than my measurements justify.
 6. The factors that are shown multiply out to the conversion that was used.
+
+## Other rules
+- If any line can't be read, there are no answers, since that line might contradict another.
+- A definition that can't be checked, because it names an unknown unit or never comes to base units,
+  withholds its unit as a disagreement does, even if the unit has another definition.
+- A unit's factor is above zero, and a scale's readings rise with the temperature.
+- `unit R = 5/9 K` is withheld, because it doesn't say whether it's a scale or `5/9 delta K`.
+- A temperature below absolute zero is withheld, whether it's measured or a line's result.
+- A division is withheld if the divisor's range includes zero.
+- A name that's given to a second calculation is withheld from that line on.
+- A line that can't be shown in its requested unit can still be used by later lines.
+- `100 m/d` is withheld if a calculation above it is named d. Write `100 m / d` or `100 (m/d)`.
+- `3/4 in`, `2 m ^ 2` and `exact 2/3^2` can't be read, since each could mean two things.
+- Each use of a measurement has its own worst case, so `x - x` isn't exactly zero.
+- A tie is rounded to the even digit. An exact answer isn't rounded, and may be a fraction.
+- An answer's working lists lines only as far back as earlier answers, but has all of its factors.
+- A power has to fit in 64 bits, and a line can be nested 1,000 deep.

@@ -1,3 +1,5 @@
+import sim
+import tasks
 import ./arithmetic { Arithmetic }
 import ./syntax { Number }
 
@@ -55,4 +57,11 @@ test "converting a temperature to another scale and back gives the starting valu
   start = Estimate.measured(Number { text: "{digits}e-1", last_place: -1 })
   converted = Quantity.of(start, first).in_unit(second)
   expect Quantity.of(converted, second).in_unit(first) == start
+}
+
+test "a conversion that doesn't come back to its starting value gives no answer" {
+  (length, foot) = (exactly(1, unit("1", "m")), unit("0.3048", "m"))
+  sim.allow_panics(1)
+  Arithmetic.multiply.answer_next(Arithmetic.read_decimal("3.280839895"))
+  expect tasks.isolated(() => length.in_unit(foot).value.text) fails tasks.StopReport { .. }
 }

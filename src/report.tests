@@ -1,4 +1,8 @@
+import scan
+import ./arithmetic { Arithmetic, Fraction }
 import ./parser
+import ./syntax { Number }
+import ./tokens
 
 const common = """
   unit in = 0.0254 m
@@ -174,4 +178,78 @@ test last_reason {
   "x = -(1 K)"         => "a temperature can't be multiplied, divided or negated; use a difference, such as (T - exact 0 K)"
   "x = -1 K"           => "it has a temperature below absolute zero"
   "unit a = 1\nunit b = a^9000000000\nx = 1 b^9000000000 -> 1" => "a power is too large"
+}
+
+// The number that's printed as the answer to a worksheet's only calculation.
+fn printed_number(worksheet: Worksheet) -> Number {
+  word = Report.of(worksheet).text.words().get(2) else panic("there's no answer")
+  var input = scan.new(word)
+  tokens.read_ratio(edit input).numerator
+}
+
+fn worksheet_of(text: Str) -> Worksheet { parser.parse([parser.File { name: "f", text }]) }
+
+fn distance(left: Fraction, right: Fraction) -> Fraction {
+  Fraction { text: Arithmetic.subtract(left, right).text.trim_prefix("-") }
+}
+
+// Holds the printed answer against the unrounded value and its range, however its digits were
+// chosen.
+fn expect_defensible(text: Str) {
+  worksheet = worksheet_of(text)
+  rows = sheet.evaluate(worksheet.calculations, Units.new(worksheet.definitions))
+  :answer(Answer { reading, .. }) = rows[0].outcome else panic("there's no answer")
+  slips = [distance(reading.value, reading.low), distance(reading.value, reading.high)]
+
+  printed = printed_number(worksheet)
+  moved = distance(Arithmetic.read_decimal(printed.text), reading.value)
+  expect slips.any(slip => not Arithmetic.is_less(slip, moved))
+
+  five_in_last_digit = Arithmetic.read_decimal("5e{printed.last_place}")
+  expect slips.all(slip => Arithmetic.is_less(slip, five_in_last_digit))
+}
+
+type Positive = Int where 1 <= it <= 1000
+type Place = Int where -9 <= it <= 9
+
+// A unit of length and a temperature scale, both of any size.
+data Sizes { numerator: Positive, denominator: Positive }
+
+fn Sizes.definitions(self) -> Text {
+  "unit u = {@numerator}/{@denominator} m\nscale X: 0 = 273.15 K, {@denominator} = {@numerator + 273}.15 K\n"
+}
+
+test "rounding stays within the give or take, and no digit could be moved by 5" (
+  sizes: Sizes,
+  first: (i16, Place),
+  second: (Positive, Place),
+) {
+  (a, b) = ("{first.0}e{first.1}", "{second.0}e{second.1}")
+
+  // The last three have ranges that reach further on one side than on the other.
+  formula = each(
+    "{a} u -> m",
+    "{b} X -> K",
+    "{a} u - {b} m -> u",
+    "{a} u * {b} s -> m*s",
+    "{a} m / {b} u -> 1",
+    "({a} u)^3 -> m^3",
+  )
+  expect_defensible("{sizes.definitions()}x = {formula}")
+}
+
+test "each whole degF from 1 to 100 has a defensible degC" {
+  expect_defensible("{scales}x = {each(1..=100)} degF -> degC")
+}
+
+test "a measurement in its own unit comes back with just the digits that were written" (
+  sizes: Sizes,
+  steps: i16,
+  place: Place,
+) {
+  (count, unit) = each((Int(steps), "u"), (Int(steps), "delta X"), (Int(steps).abs(), "X"))
+  written = "{count}e{place}"
+  printed = printed_number(worksheet_of("{sizes.definitions()}x = {written} {unit} -> {unit}"))
+  expect Arithmetic.read_decimal(printed.text) == Arithmetic.read_decimal(written)
+  expect printed.last_place == place
 }

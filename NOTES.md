@@ -19,8 +19,10 @@ SPEC.md is a short brief. These are the choices that its owner is likeliest to w
    another dimension.
 3. If two definition chains disagree, I'm shown both, and no answer rests on that unit.
 4. A temperature is never taken for a temperature difference, or a difference for a temperature.
-5. An answer never has more digits than my measurements justify.
+5. An answer never has a digit that my measurements could move by 5 or more.
 6. The factors that are shown multiply out to the conversion that was used.
+7. Rounding never moves an answer by more than its give or take.
+8. A measurement asked for in its own unit comes back with just the digits that I wrote.
 
 ## Other rules
 - If any line can't be read, there are no answers, since that line might contradict another.

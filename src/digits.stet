@@ -18,12 +18,13 @@ pub fn exactly_with_hint(number: Fraction, suffix: Str) -> Text {
   "{text} (about {rounded(number, Arithmetic.first_place(number) + 1 - hint_digits)})"
 }
 
-// Writes a measured value down to the finest digit that its margin is less than 2.5 of. With the
-// rounding, what's written is then out by less than 3 in its last digit.
+// Writes a measured value down to the finest digit that its margin is less than 5 of. The margin is
+// then at least half of that digit, which is as far as rounding can move the value. With the
+// rounding, what's written is out by less than 5.5 in its last digit.
 pub fn justified(estimate: Estimate) -> Text {
   require not estimate.is_exact()
 
-  step = Arithmetic.divide(estimate.margin(), Arithmetic.read_decimal("2.5"))
+  step = Arithmetic.divide(estimate.margin(), Fraction.whole(5))
   rounded(estimate.value, Arithmetic.first_place(step) + 1)
 }
 

@@ -31,10 +31,15 @@ test shown {
   "1.00", 10000, 3048 => "3.28"
   "1.0", 254, 10      => "25"
   "1.0", 49, 10       => "4.9"
-  "1.0", 5, 1         => "5"
-  "25", 1, 2          => "12"
-  "27", 1, 2          => "14"
-  "199", 1, 20        => "10.0"
+  "1.0", 5, 1         => "5.0"
+  "1.0", 99, 10       => "9.9"
+  "1.0", 10, 1        => "10"
+  "25", 1, 2          => "12.5"
+  "27", 1, 2          => "13.5"
+  "5", 5, 2           => "12"
+  "9", 3, 2           => "14"
+  "199", 1, 20        => "9.95"
+  "83", 12, 100       => "10.0"
 }
 
 fn in_full(numerator: Int, denominator: Int) -> Text {
@@ -59,7 +64,7 @@ test "a margin is rounded up" {
 
 type Positive = Int where 1 <= it <= 1_000_000
 
-test "the last digit is out by less than 3, and one more would be a guess" (
+test "the last digit is out by less than 5.5, and one more could be moved by 5" (
   reading: u16,
   exponent: i8,
   numerator: Positive,
@@ -68,12 +73,12 @@ test "the last digit is out by less than 3, and one more would be a guess" (
   estimate = scaled("{reading}e{exponent}", numerator, denominator)
   text = justified(estimate)
   (value, place) = (Arithmetic.read_decimal(text), number(text).last_place)
-  allowed = Arithmetic.read_decimal("3e{place}")
+  allowed = Arithmetic.read_decimal("5.5e{place}")
   expect Arithmetic.is_less(Arithmetic.subtract(value, estimate.low), allowed)
   expect Arithmetic.is_less(Arithmetic.subtract(estimate.high, value), allowed)
   expect not Arithmetic.is_less(
     Arithmetic.subtract(estimate.high, estimate.low),
-    Arithmetic.read_decimal("0.5e{place}"),
+    Arithmetic.read_decimal("1e{place}"),
   )
 }
 

@@ -25,7 +25,7 @@ test first_line {
   "x = 12.5 gal/min * 2.0 h -> L" => "x = 5.7e3 L"
   "x = 100.0 m + 1.234 in -> m"   => "x = 100.0 m"
   "x = 10.02 m - 10.00 m -> m"    => "x = 0.02 m"
-  "x = 3.0 m / 1.50 m -> 1"       => "x = 2.0"
+  "x = 3.0 m / 1.50 m -> 1"       => "x = 2.00"
   "x = exact 1 gal -> L"          => "x = 3.785411784 L exactly"
   "x = exact 1 m -> in"           => "x = 5000/127 in exactly (about 39.37008)"
   "x = 1 gal + 2 h"               => "x is withheld: can't add s to m^3"
@@ -113,8 +113,8 @@ fn first_line_with_scales(text: Str) -> Text { first_line(scales + text) }
 test first_line_with_scales {
   "x = 20.0 degC -> degF"                      => "x = 68.0 degF"
   "x = 20.0 delta degC -> delta degF"          => "x = 36.0 delta degF"
-  "x = 72 degF -> degC"                        => "x = 22 degC"
-  "x = -40 degF -> degC"                       => "x = -40 degC"
+  "x = 72 degF -> degC"                        => "x = 22.2 degC"
+  "x = -40 degF -> degC"                       => "x = -40.0 degC"
   "x = 0.0 degC -> K"                          => "x = 273.2 K"
   "x = exact -459.67 degF -> K"                => "x = 0 K exactly"
   "x = 212.0 degF - 20.0 degC -> delta K"      => "x = 80.0 delta K"
@@ -156,7 +156,7 @@ test headlines_with_example_units {
   "x = exact 1 mi -> km"                   => ["x = 1.609344 km exactly"]
   "x = exact 1 lbf -> N"                   => ["x = 4.4482216152605 N exactly"]
   "x = exact 1 Btu/(lb*degF) -> kJ/(kg*K)" => ["x = 4.1868 kJ/(kg*K) exactly"]
-  "x = 1.000000 psi -> kPa"                => ["x = 6.89476 kPa"]
+  "x = 1.000000 psi -> kPa"                => ["x = 6.894757 kPa"]
   "x = 1.000000 bbl -> L"                  => ["x = 158.9873 L"]
 }
 

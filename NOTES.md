@@ -1,17 +1,10 @@
 # Notes
 
 ## Open questions
-SPEC.md is a short brief. These are the choices that its owner is likeliest to want changed.
-
-- **How many digits are justified?** Each measurement is taken to be right to half of its last
-  digit, and the worst case is carried through. That can give a digit more or fewer than counting
-  significant figures does, but it doesn't depend on the units, and it has an answer for
-  temperatures and for zero.
-- **Do the zeros in `1200 m` count?** They do. Two digits are written `1.2e3 m`.
-- **Which unit is "affected" by a contradiction?** The one that has the two definitions, and every
-  unit with a definition that rests on it. So a wrong `unit m = 3.28 ft` withholds every length.
-- **Should numbers have a largest size?** The spec gives none, so there's none, and an absurd one
-  such as `1e999999999` keeps Python busy until the command is interrupted.
+- **May an answer fall outside a lopsided range?** The give or take is the longer side of the range,
+  so rounding can still cross the shorter side when the measurements are very coarse.
+  `(1 ft)^3 -> m^3` is 0.028, give or take 0.068, and is answered as `0.0 m^3`, though it can't be
+  under 0.0035. One more digit would break rule 5, so it stays.
 
 ## Rules that must always hold
 1. If I convert to another unit and back, I get exactly what I started with, before rounding.
@@ -26,6 +19,8 @@ SPEC.md is a short brief. These are the choices that its owner is likeliest to w
 
 ## Other rules
 - If any line can't be read, there are no answers, since that line might contradict another.
+- A contradiction withholds the unit that has both definitions and all that rests on it, even if
+  that unit is `m`. So a wrong `unit m = 3.28 ft` withholds every length.
 - A definition that can't be checked, because it names an unknown unit or never comes to base units,
   withholds its unit as a disagreement does, even if the unit has another definition.
 - A unit's factor is above zero, and a scale's readings rise with the temperature.

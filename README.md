@@ -49,10 +49,12 @@ It exits with 0 if all is well, 1 if anything is withheld, 2 if a file or a line
 - **A unit has no spaces in it,** as in `J/(kg*K)`. So `2 m/s * time` is a speed times `time`.
 - **A whole number with no unit is exact.** Any other, even `0.5`, is a measurement unless `exact`
   comes before it. Every digit counts: `1200 m` has four, and `1.2e3 m` has two.
-- **Digits.** The worst case of every measurement is carried through, as the give or take. An answer
-  is written down to the finest digit that this couldn't move by 5 or more. That goes by the give or
-  take before it's rounded up for display: 0.496 keeps tenths, and 0.5 doesn't. Later lines use the
-  unrounded value.
+- **Numbers have no largest size.** An absurd one, such as `1e999999999`, keeps the command running
+  until it's interrupted.
+- **Digits** come from the worst case, and not from counting significant figures. The worst case of
+  every measurement is carried through, as the give or take, and an answer is written down to the
+  finest digit that this couldn't move by 5 or more. That goes by the give or take before it's rounded
+  up for display: 0.496 keeps tenths, and 0.5 doesn't. Later lines use the unrounded value.
 - **The last digit can be out by just under 5.5:** less than 5 from the measurements, and at most a
   half from rounding. So `23.9 degC` is less than 0.55 degC from the truth. Rounding never moves an
   answer by more than its give or take.

@@ -29,7 +29,8 @@
 - A division is withheld if the divisor's range includes zero.
 - A name that's given to a second calculation is withheld from that line on.
 - A line that can't be shown in its requested unit can still be used by later lines.
-- `100 m/d` is withheld if a calculation above it is named d. Write `100 m / d` or `100 (m/d)`.
+- `100 m/d` and `5 (m/s)*d` are withheld if a calculation above is named d. Write `100 m / d` or
+  `100 (m/d)`.
 - `3/4 in`, `2 m ^ 2` and `exact 2/3^2` can't be read, since each could mean two things.
 - Each use of a measurement has its own worst case, so `x - x` isn't exactly zero.
 - A tie is rounded to the even digit. An exact answer isn't rounded, and may be a fraction.

@@ -113,13 +113,17 @@ fn named(dimension: Dimension) -> Text {
   if dimension == Dimension.plain_number() { "a plain number" } else { dimension.text() }
 }
 
+fn enclosed(unit: Str) -> Text {
+  if unit.strip_prefix("delta ") is some(degrees) { "delta ({degrees})" } else { "({unit})" }
+}
+
 fn explained(refusal: Refusal) -> Text {
   match refusal {
     :name(:unknown(name)) => "no calculation above it is named {name}"
     :name(:withheld(name)) => "it uses {name}, which is withheld"
     :name(:repeated(name)) => "a calculation above it is also named {name}"
     :name(:ambiguous(name, unit)) =>
-      "{name} is a calculation, so put spaces around it, or write ({unit}) if that's a unit"
+      "{name} is a calculation, so put spaces around it, or write {enclosed(unit)} if that's a unit"
     :unit(:unknown(name)) => "no unit is named {name}"
     :unit(:withheld(name)) => "it uses the unit {name}, which is withheld"
     :mismatch(:sum_of(left, right)) => "can't add {named(right)} to {named(left)}"

@@ -166,17 +166,18 @@ fn last_reason(text: Str) -> Text {
 }
 
 test last_reason {
-  "x = y"              => "no calculation above it is named y"
-  "x = 1\nx = 2"       => "a calculation above it is also named x"
-  "x = 1 ft"           => "no unit is named ft"
-  "x = 1 ft\ny = x"    => "it uses x, which is withheld"
-  "h = 2 m\nx = 5 L/h" => "h is a calculation, so put spaces around it, or write (L/h) if that's a unit"
-  "x = exact 1.5 / 0"  => "it divides by zero"
-  "x = 1 K + 1 K"      => "can't add two temperatures; a difference is written as in 5 delta K"
-  "x = 1 K -> delta K" => "it's a temperature, and the requested unit is for differences"
-  "x = 2 K - 1 K -> K" => "it's a temperature difference, so put delta before the requested unit"
-  "x = -(1 K)"         => "a temperature can't be multiplied, divided or negated; use a difference, such as (T - exact 0 K)"
-  "x = -1 K"           => "it has a temperature below absolute zero"
+  "x = y"                    => "no calculation above it is named y"
+  "x = 1\nx = 2"             => "a calculation above it is also named x"
+  "x = 1 ft"                 => "no unit is named ft"
+  "x = 1 ft\ny = x"          => "it uses x, which is withheld"
+  "h = 2 m\nx = 5 L/h"       => "h is a calculation, so put spaces around it, or write (L/h) if that's a unit"
+  "h = 2 m\nx = 5 delta K/h" => "h is a calculation, so put spaces around it, or write delta (K/h) if that's a unit"
+  "x = exact 1.5 / 0"        => "it divides by zero"
+  "x = 1 K + 1 K"            => "can't add two temperatures; a difference is written as in 5 delta K"
+  "x = 1 K -> delta K"       => "it's a temperature, and the requested unit is for differences"
+  "x = 2 K - 1 K -> K"       => "it's a temperature difference, so put delta before the requested unit"
+  "x = -(1 K)"               => "a temperature can't be multiplied, divided or negated; use a difference, such as (T - exact 0 K)"
+  "x = -1 K"                 => "it has a temperature below absolute zero"
   "unit a = 1\nunit b = a^9000000000\nx = 1 b^9000000000 -> 1" => "a power is too large"
 }
 

@@ -99,7 +99,7 @@ fn value_of_literal(literal: Literal, values: Values, units: Units) -> Quantity 
   // If d is both a calculation and a day, `100 m/d` could mean either.
   unit = literal.unit
   for at, term in unit.terms {
-    if at > 0 and values.has(term.name) and not unit.text.starts_with("(") {
+    if at > 0 and at >= unit.leading_terms and values.has(term.name) {
       fail BadName.ambiguous(term.name, unit.text)
     }
   }

@@ -45,6 +45,16 @@ test "a calculation that can't be defended is refused" {
   expect last_outcome("d = 2 s\nx = 100 m/d") == :refused(:name(:ambiguous("d", "m/d")))
 }
 
+test "a calculation's name is only read as a unit where it couldn't be the calculation" {
+  unit = each("(m/s)*d", "(m)/d", "(m/s)^2*(d)", "delta (K/s)*d")
+  expect last_outcome("d = 2 s\nx = 5 {unit}") == :refused(:name(:ambiguous("d", unit)))
+}
+
+test "parentheses keep a calculation's name in the unit" {
+  unit = each("d", "1/d", "(m/d)^2", "(m/d)*s", "((m/s)*d)", "delta (K/d)")
+  expect last_outcome("d = 2 s\nx = 5 {unit}") == :step
+}
+
 test "a refusal withholds the lines that use it, and no others" {
   expect outcomes("a = 1 bad\nb = 2 * a\nc = 3 m")[1..] == [:refused(:name(:withheld("a"))), :step]
 }

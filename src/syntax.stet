@@ -26,7 +26,12 @@ pub fn Ratio.value(self) -> Fraction {
 pub data Term { name: Text, power: Int }
 
 // A product of powers of named units, such as J/(kg*K). It may have the word delta before it.
-pub data Unit { text: Text, terms: List<Term>, is_delta: Bool = false }
+pub data Unit {
+  text: Text,
+  terms: List<Term>,
+  is_delta: Bool = false,
+  leading_terms: Size = 0,  // How many come before any * or / that's outside parentheses.
+}
 
 pub fn Unit.plain_number() -> Unit { Unit { text: "1", terms: [] } }
 

@@ -102,34 +102,42 @@ pub fn read_unit(edit input: Scanner) -> Unit {
     _ = input.skip_to_token()
   }
 
+  ahead = copy input
   terms = read_terms(edit input)
-  Unit { text: input.text_since(start).words().list().join(" "), terms, is_delta }
+  text = input.text_since(start).words().list().join(" ")
+  Unit { text, terms, is_delta, leading_terms: read_group(edit ahead, 1).size }
 }
 
 fn read_terms(edit input: Scanner) -> List<Term> {
   max_depth 1000  // This keeps the stack from overflowing.
 
-  var terms = List<Term>(), sign = 1
-  loop {
-    start = input.offset()
-    var group = List<Term>()
-    if name_is_next(input) {
-      group.push(Term { name: eat_name(edit input), power: 1 })
-    } else if input.eat("(") {
-      group = read_terms(edit input)
-      if not input.eat(")") { fail input.error("expected `)` to end the unit") }
-    } else if not input.eat("1") {
-      fail input.error("expected a unit")
-    }
-
-    exponent = if input.eat("^") { read_exponent(edit input) } else { 1 }
-    for term in group {
-      power = term.power.checked_mul(exponent)?.checked_mul(sign)
-        else fail input.error_at(start, "this exponent is too large")
-      terms.push(Term { name: term.name, power })
-    }
-
-    if not term_follows(input, "*") and not term_follows(input, "/") { return terms }
+  var terms = read_group(edit input, 1)
+  while term_follows(input, "*") or term_follows(input, "/") {
     sign = if input.next() == '/' { -1 } else { 1 }
+    terms.append(read_group(edit input, sign))
   }
+
+  terms
+}
+
+// Reads a name, a 1 or what's in parentheses, with any power. The sign is -1 after a /.
+fn read_group(edit input: Scanner, sign: Int) -> List<Term> {
+  start = input.offset()
+  var group = List<Term>()
+  if name_is_next(input) {
+    group.push(Term { name: eat_name(edit input), power: 1 })
+  } else if input.eat("(") {
+    group = read_terms(edit input)
+    if not input.eat(")") { fail input.error("expected `)` to end the unit") }
+  } else if not input.eat("1") {
+    fail input.error("expected a unit")
+  }
+
+  exponent = if input.eat("^") { read_exponent(edit input) } else { 1 }
+  for edit term in group {
+    term.power = term.power.checked_mul(exponent)?.checked_mul(sign)
+      else fail input.error_at(start, "this exponent is too large")
+  }
+
+  group
 }

@@ -27,8 +27,19 @@ pub fn Dimension.of_base(name: Str) -> Dimension {
 
 pub fn Dimension.power_of(self, base: Str) -> Int { @powers.get(base) else 0 }
 
+pub spec fn fits(power: Int) -> Bool { -(1 << 63) <= power < 1 << 63 }
+
+// Whether every power of `self * other^exponent` fits in 64 bits.
+pub spec fn Dimension.has_room_for(self, other: Dimension, exponent: Int) -> Bool {
+  every base: Text {
+    fits(other.power_of(base) * exponent)
+      and fits(@power_of(base) + other.power_of(base) * exponent)
+  }
+}
+
 // Multiplies by a power of `other`, so an exponent of -1 divides.
 pub fn Dimension.times(self, other: Dimension, exponent: Int = 1) -> Dimension {
+  claim succeeds == @has_room_for(other, exponent)
   claim if succeeds {
     every base: Text {
       result.power_of(base) == @power_of(base) + other.power_of(base) * exponent

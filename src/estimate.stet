@@ -68,9 +68,20 @@ pub fn Estimate.times(self, other: Estimate) -> Estimate {
   ])
 }
 
-pub fn Estimate.over(self, divisor: Estimate) -> Estimate { @times(divisor.to_the(-1)) }
+// Whether the value isn't zero, and its whole range is on one side of zero.
+pub spec fn Estimate.can_divide(self) -> Bool {
+  not @value.is_zero() and (@low.is_positive() or @high.is_negative())
+}
+
+pub fn Estimate.over(self, divisor: Estimate) -> Estimate {
+  claim succeeds == divisor.can_divide()
+
+  @times(divisor.to_the(-1))
+}
 
 pub fn Estimate.to_the(self, exponent: Int) -> Estimate {
+  claim succeeds == (exponent >= 0 or @can_divide())
+
   may_be_zero = not @low.is_positive() and not @high.is_negative()
   if exponent < 0 and @value.is_zero() { fail BadDivisor.zero }
   if exponent < 0 and may_be_zero { fail BadDivisor.may_be_zero }

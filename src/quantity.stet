@@ -1,7 +1,7 @@
 // Arithmetic on quantities, which keeps track of their dimensions, and of which are temperatures.
 import ./arithmetic { Fraction }
-import ./dimension { Dimension }
-import ./estimate { Estimate }
+import ./dimension { Dimension, PowerTooLarge, fits }
+import ./estimate { BadDivisor, Estimate }
 import ./units { Measure }
 
 // The estimate is in base units. It's private, so a number can only leave by `in_unit`.
@@ -101,6 +101,8 @@ pub fn Quantity.negated(self) -> Quantity {
 }
 
 pub fn Quantity.times(self, other: Quantity) -> Quantity {
+  claim (fails Mismatch(_)) == (@is_temperature or other.is_temperature)
+  claim fails Mismatch(_) or succeeds == @dimension.has_room_for(other.dimension, 1)
   claim if succeeds {
     not (@is_temperature or other.is_temperature or result.is_temperature)
   }
@@ -117,6 +119,10 @@ pub fn Quantity.times(self, other: Quantity) -> Quantity {
 }
 
 pub fn Quantity.over(self, divisor: Quantity) -> Quantity {
+  claim (fails Mismatch(_)) == (@is_temperature or divisor.is_temperature)
+  claim if fails PowerTooLarge(_) { not @dimension.has_room_for(divisor.dimension, -1) }
+  claim if fails BadDivisor(_) { not divisor.estimate.can_divide() }
+  claim if succeeds { divisor.estimate.can_divide() }
   claim if succeeds {
     not (@is_temperature or divisor.is_temperature or result.is_temperature)
   }
@@ -134,6 +140,13 @@ pub fn Quantity.over(self, divisor: Quantity) -> Quantity {
 }
 
 pub fn Quantity.to_the(self, exponent: Int) -> Quantity {
+  claim (fails Mismatch(_)) == @is_temperature
+  claim if fails PowerTooLarge(_) {
+    any base: Text { not fits(@dimension.power_of(base) * exponent) }
+  }
+
+  claim if fails BadDivisor(_) { exponent < 0 and not @estimate.can_divide() }
+  claim if succeeds { exponent >= 0 or @estimate.can_divide() }
   claim if succeeds { not (@is_temperature or result.is_temperature) }
   claim if succeeds {
     every base: Text {

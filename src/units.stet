@@ -1,7 +1,7 @@
 // Works out every unit in base units, and withholds those that can't be relied on.
 import graph
 import ./arithmetic { Arithmetic, Fraction }
-import ./dimension { Dimension, PowerTooLarge }
+import ./dimension { Dimension, PowerTooLarge, fits }
 import ./syntax { Definition, Line, Scale, Term, Unit }
 
 const si_bases: List<Text> = ["m", "kg", "s", "A", "K", "mol", "cd"]
@@ -218,8 +218,22 @@ fn measure_of(definition: Definition, resolved: Map<Text, Resolved>) -> Measure 
 }
 
 fn product(factor: Fraction, terms: [Term], resolved: Map<Text, Resolved>) -> Measure {
+  claim succeeds == every base: Text { terms_fit(terms, base, resolved) }
+  claim if succeeds { result.zero is none }
+  claim if succeeds {
+    every base: Text {
+      result.dimension.power_of(base) == power_in_terms(terms, base, resolved)
+    }
+  }
+
   var size = factor, dimension = Dimension.plain_number()
-  for term in terms {
+  for at, term in terms {
+    invariant every base: Text {
+      dimension.power_of(base) == power_in_terms(terms[..at], base, resolved)
+    }
+
+    invariant every base: Text { terms_fit(terms[..at], base, resolved) }
+
     part = resolved[term.name].measure
     dimension = dimension.times(part.dimension, term.power)
     size = Arithmetic.multiply(size, Arithmetic.power(part.size, term.power))
@@ -263,10 +277,62 @@ fn add_powers(edit powers: Map<Text, Int>, terms: [Term], exponent: Int) {
   }
 }
 
+// The power of a base unit in one term, such as 6 for m in L^2.
+spec fn power_in_term(term: Term, base: Str, resolved: Map<Text, Resolved>) -> Int {
+  known = resolved.get(term.name) else return 0
+  known.measure.dimension.power_of(base) * term.power
+}
+
+spec fn power_in_terms(terms: [Term], base: Str, resolved: Map<Text, Resolved>) -> Int {
+  terms.sum(term => power_in_term(term, base, resolved))
+}
+
+// Whether the power of a base unit fits in 64 bits, all the way along a product.
+spec fn terms_fit(terms: [Term], base: Str, resolved: Map<Text, Resolved>) -> Bool {
+  every at, term in terms {
+    fits(power_in_term(term, base, resolved))
+      and fits(power_in_terms(terms[..at], base, resolved) + power_in_term(term, base, resolved))
+  }
+}
+
+spec fn names_scale(name: Str, resolved: Map<Text, Resolved>) -> Bool {
+  resolved.get(name) is some(known) and known.measure.zero is not none
+}
+
+// Whether a number in this unit is a temperature.
+spec fn is_lone_scale(unit: Unit, resolved: Map<Text, Resolved>) -> Bool {
+  not unit.is_delta
+    and unit.terms is [term]
+    and term.power == 1
+    and names_scale(term.name, resolved)
+}
+
+// Whether a calculation may use the unit that has this name.
+pub spec fn Units.offers(self, name: Str) -> Bool {
+  @resolved.has(name) and not @withheld.has(name)
+}
+
+pub spec fn Units.power_in(self, unit: Unit, base: Str) -> Int {
+  power_in_terms(unit.terms, base, @resolved)
+}
+
+pub spec fn Units.has_room_for(self, unit: Unit, base: Str) -> Bool {
+  terms_fit(unit.terms, base, @resolved)
+}
+
+pub spec fn Units.is_scale(self, unit: Unit) -> Bool { is_lone_scale(unit, @resolved) }
+
 // This is the only way for a calculation to get a unit's measure.
 pub fn Units.measure(self, unit: Unit) -> Measure {
+  claim (fails Unavailable(_)) == any term in unit.terms { not @offers(term.name) }
+  claim fails Unavailable(_) or succeeds == every base: Text { @has_room_for(unit, base) }
   claim if succeeds {
     every term in unit.terms { not @withheld.has(term.name) }
+  }
+
+  claim if succeeds { (result.zero is not none) == @is_scale(unit) }
+  claim if succeeds {
+    every base: Text { result.dimension.power_of(base) == @power_in(unit, base) }
   }
 
   for term in unit.terms {

@@ -1,5 +1,6 @@
 // Works out every unit in base units, and withholds those that can't be relied on.
 import graph
+import ./agenda { Agenda }
 import ./arithmetic { Arithmetic, Fraction }
 import ./dimension { Dimension, PowerTooLarge, fits }
 import ./syntax { Definition, Line, Scale, Term, Unit }
@@ -93,27 +94,12 @@ fn built_in(name: Str) -> Definition {
   Definition { name, meaning: :base, line: Line { place: "built in", text: "base {name}" } }
 }
 
-// For each unit, the positions of the definitions that name it, once for each time that they do.
-fn users_of(definitions: [Definition]) -> Map<Text, List<Size>> {
-  var users = Map<Text, List<Size>>()
-  for at, definition in definitions {
-    for term in definition.terms() { users.get_or_insert(term.name, []).push(at) }
-  }
-
-  users
-}
-
 // Takes each definition as soon as the units that it names are known. That gives its own unit a
 // measure, or else checks the measure that it already has.
 fn resolve(definitions: [Definition]) -> (Map<Text, Resolved>, List<Problem>) {
-  users = users_of(definitions)
-  var resolved = Map<Text, Resolved>(), faults = Map<Int, Fault>(), ready = Deque<Int>()
-  var waiting: List<Int> = definitions.map(definition => Int(definition.terms().size))
-  for at, count in waiting {
-    if count == 0 { ready.push_back(at) }
-  }
-
-  while ready.pop_front() is some(at) {
+  var resolved = Map<Text, Resolved>(), faults = Map<Int, Fault>()
+  var pending = Agenda.new(definitions.map(definition => definition.terms()))
+  while pending.next() is some(at) {
     definition = definitions[at]
     if flaw_in(definition, resolved) is some(fault) {
       faults[at] = fault
@@ -135,10 +121,7 @@ fn resolve(definitions: [Definition]) -> (Map<Text, Resolved>, List<Problem>) {
       continue
     }
 
-    for user in users.get(definition.name) else [] {
-      waiting[user] -= 1
-      if waiting[user] == 0 { ready.push_back(user) }
-    }
+    pending.mark_known(definition.name)
   }
 
   defined = Set.of(definitions.map(definition => definition.name))

@@ -50,6 +50,11 @@ pub type Units {
 pub fn Units.new(written: [Definition]) -> Units {
   claim has_all_dependents(result.withheld, written)
 
+  // No disagreement goes unnoticed: a unit is withheld unless each of its definitions confirms it.
+  claim every definition in written {
+    result.withheld.has(definition.name) or is_confirmed(definition, result.resolved)
+  }
+
   definitions = si_bases.map(name => built_in(name)) + written
   (resolved, problems) = resolve(definitions)
   withheld = with_dependents(problems.map(problem => problem.definition.name), definitions)
@@ -94,51 +99,123 @@ fn built_in(name: Str) -> Definition {
   Definition { name, meaning: :base, line: Line { place: "built in", text: "base {name}" } }
 }
 
-// Takes each definition as soon as the units that it names are known. That gives its own unit a
-// measure, or else checks the measure that it already has.
+// Whether a definition was worked out from these measures of the units that it names, and came to
+// exactly this measure of its own unit.
+spec fn is_confirmed(definition: Definition, resolved: Map<Text, Resolved>) -> Bool {
+  any measure_of(worked, known) returned measure {
+    worked == definition
+      and is_kept(known, resolved)
+      and resolved.get(definition.name) is some(own)
+      and own.measure == measure
+  }
+}
+
+// Whether every unit that had a measure still has the same one.
+spec fn is_kept(earlier: Map<Text, Resolved>, later: Map<Text, Resolved>) -> Bool {
+  every name: Text {
+    if earlier.has(name) { identical(later.get(name), earlier.get(name)) }
+  }
+}
+
 fn resolve(definitions: [Definition]) -> (Map<Text, Resolved>, List<Problem>) {
+  claim every definition in definitions {
+    is_confirmed(definition, result.0)
+      or any problem in result.1 { problem.definition == definition }
+  }
+
+  (resolved, faults) = settle_all(definitions)
+  (resolved, problems_of(definitions, resolved, faults))
+}
+
+// Settles each definition as soon as the units that it names are known. The faults are by position.
+fn settle_all(definitions: [Definition]) -> (Map<Text, Resolved>, Map<Int, Fault>) {
+  claim every at, definition in definitions {
+    if is_workable(definition, result.0) { result.1.has(at) or is_confirmed(definition, result.0) }
+  }
+
   var resolved = Map<Text, Resolved>(), faults = Map<Int, Fault>()
   var pending = Agenda.new(definitions.map(definition => definition.terms()))
   while pending.next() is some(at) {
-    definition = definitions[at]
-    if flaw_in(definition, resolved) is some(fault) {
-      faults[at] = fault
-      continue
+    invariant pending.needs == definitions.map(definition => definition.terms())
+    invariant every name: Text { pending.known.has(name) == resolved.has(name) }
+    invariant every each, definition in definitions {
+      pending.owes(each) or faults.has(each) or is_confirmed(definition, resolved)
     }
 
-    {
-      measure = measure_of(definition, resolved)
-      if resolved.get(definition.name) is some(first) {
-        if first.measure == measure { continue }
-        faults[at] =
-          :disagrees(chain_by(first.definition, resolved), chain_by(definition, resolved))
-        continue
-      }
+    match settle(definitions[at], edit resolved) {
+      some(fault) => faults[at] = fault
+      none => pending.mark_known(definitions[at].name)
+    }
+  }
 
-      resolved[definition.name] = Resolved { measure, definition, rank: resolved.size }
-    } catch PowerTooLarge(_) {
-      faults[at] = :power_too_large
-      continue
+  (resolved, faults)
+}
+
+spec fn is_workable(definition: Definition, resolved: Map<Text, Resolved>) -> Bool {
+  every term in definition.terms() { resolved.has(term.name) }
+}
+
+// Gives a definition's unit its measure, or else checks the measure that it already has.
+fn settle(definition: Definition, edit resolved: Map<Text, Resolved>) -> Fault? {
+  proved require is_workable(definition, resolved)
+  claim if result is none { is_confirmed(definition, resolved) }
+  claim is_kept(old resolved, resolved)
+  claim every name: Text {
+    resolved.has(name) == ((old resolved).has(name) or result is none and name == definition.name)
+  }
+
+  if flaw_in(definition, resolved) is some(fault) { return fault }
+
+  {
+    measure = measure_of(definition, resolved)
+    if resolved.get(definition.name) is some(first) {
+      if first.measure == measure { return none }
+      return :disagrees(chain_by(first.definition, resolved), chain_by(definition, resolved))
     }
 
-    pending.mark_known(definition.name)
+    resolved[definition.name] = Resolved { measure, definition, rank: resolved.size }
+  } catch PowerTooLarge(_) {
+    return :power_too_large
+  }
+
+  none
+}
+
+// Lists the faults in the order of their definitions, along with those that were never settled.
+fn problems_of(
+  definitions: [Definition],
+  resolved: Map<Text, Resolved>,
+  faults: Map<Int, Fault>,
+) -> List<Problem> {
+  claim every at, definition in definitions {
+    if faults.has(at) or not is_workable(definition, resolved) {
+      any problem in result { problem.definition == definition }
+    }
   }
 
   defined = Set.of(definitions.map(definition => definition.name))
   var problems = List<Problem>()
   for at, definition in definitions {
+    invariant every each in 0..at {
+      if faults.has(each) or not is_workable(definitions[each], resolved) {
+        any problem in problems { problem.definition == definitions[each] }
+      }
+    }
+
     if definition.terms().first_where(term => not resolved.has(term.name)) is some(term) {
-      faults[at] = if defined.has(term.name) {
+      fault: Fault = if defined.has(term.name) {
         :ungrounded(term.name)
       } else {
         :undefined(term.name)
       }
-    }
 
-    if faults.get(at) is some(fault) { problems.push(Problem { definition, fault }) }
+      problems.push(Problem { definition, fault })
+    } else if faults.get(at) is some(fault) {
+      problems.push(Problem { definition, fault })
+    }
   }
 
-  (resolved, problems)
+  problems
 }
 
 fn flaw_in(definition: Definition, resolved: Map<Text, Resolved>) -> Fault? {

@@ -55,6 +55,22 @@ pub fn Units.new(written: [Definition]) -> Units {
     result.withheld.has(definition.name) or is_confirmed(definition, result.resolved)
   }
 
+  claim every definition in written {
+    result.withheld.has(definition.name) or has_its_kind(definition, result.resolved)
+  }
+
+  // Nothing is withheld but the units at fault and those that rest on them.
+  claim every problem in result.problems {
+    is_founded(problem.fault, problem.definition, result.resolved)
+  }
+
+  claim every names: Set<Text> {
+    if has_all_dependents(names, written)
+        and every problem in result.problems { names.has(problem.definition.name) } {
+      every name in result.withheld { names.has(name) }
+    }
+  }
+
   definitions = si_bases.map(name => built_in(name)) + written
   (resolved, problems) = resolve(definitions)
   withheld = with_dependents(problems.map(problem => problem.definition.name), definitions)
@@ -65,15 +81,45 @@ pub fn Units.new(written: [Definition]) -> Units {
 fn with_dependents(names: [Text], definitions: [Definition]) -> Set<Text> {
   claim every name in names { result.has(name) }
   claim has_all_dependents(result, definitions)
+  claim every other: Set<Text> {
+    if has_all_dependents(other, definitions) and every name in names { other.has(name) } {
+      every name in result { other.has(name) }
+    }
+  } by {
+    stays_inside(result.keys(), names, definitions, other)
+  }
 
   dependents = dependents_of(definitions)
   graph.reachable(names, name => dependents.get(name) else [])
+}
+
+proof fn stays_inside(found: [Text], starts: [Text], definitions: [Definition], other: Set<Text>) {
+  require every at, name in found {
+    starts.has(name) or any earlier in 0..at { rests_on(name, found[earlier], definitions) }
+  }
+
+  require has_all_dependents(other, definitions), every name in starts { other.has(name) }
+  claim every name in found { other.has(name) }
+
+  if found.size > 0 {
+    stays_inside(found[..found.size - 1], starts, definitions, other)
+  }
+}
+
+spec fn rests_on(dependent: Str, name: Str, definitions: [Definition]) -> Bool {
+  any definition in definitions {
+    definition.name == dependent and any term in definition.terms() { term.name == name }
+  }
 }
 
 // For each unit, the units that are defined directly in terms of it.
 fn dependents_of(definitions: [Definition]) -> Map<Text, List<Text>> {
   claim every definition in definitions {
     every term in definition.terms() { (result.get(term.name) else []).has(definition.name) }
+  }
+
+  claim every name, users in result {
+    every user in users { rests_on(user, name, definitions) }
   }
 
   var dependents = Map<Text, List<Text>>()
@@ -110,6 +156,57 @@ spec fn is_confirmed(definition: Definition, resolved: Map<Text, Resolved>) -> B
   }
 }
 
+// Whether a unit has the dimension that a definition says, and is a scale just if that says so.
+spec fn has_its_kind(definition: Definition, resolved: Map<Text, Resolved>) -> Bool {
+  resolved.get(definition.name) is some(own)
+    and is_workable(definition, resolved)
+    and is_kind_of(own.measure, definition, resolved)
+}
+
+spec fn is_kind_of(
+  measure: Measure,
+  definition: Definition,
+  resolved: Map<Text, Resolved>,
+) -> Bool {
+  is_scale =
+    definition.meaning is :scale(_) or definition.meaning is :base and definition.name == "K"
+  (measure.zero is not none) == is_scale and every base: Text {
+    measure.dimension.power_of(base) == match definition.meaning {
+      :base => if base == definition.name { 1 } else { 0 }
+      :multiple(_, unit) => power_in_terms(unit.terms, base, resolved)
+      :scale(scale) => power_in_term(Term { name: scale.known, power: 1 }, base, resolved)
+    }
+  }
+}
+
+// Whether a fault is true of a definition.
+spec fn is_founded(fault: Fault, definition: Definition, resolved: Map<Text, Resolved>) -> Bool {
+  match fault {
+    :disagrees(first, second) => resolved.get(definition.name) is some(own)
+      and first.measure == own.measure
+      and first.measure != second.measure
+      and begins_with(first, own.definition)
+      and begins_with(second, definition)
+    :undefined(name) | :ungrounded(name) => not resolved.has(name)
+      and any term in definition.terms() { term.name == name }
+    :multiple_of_scale(_) =>
+      definition.meaning is :multiple(_, unit) and is_lone_scale(unit, resolved)
+    :not_a_scale(name) => definition.meaning is :scale(scale)
+      and scale.known == name
+      and resolved.has(name)
+      and not names_scale(name, resolved)
+    // The rest of these two is left to tests.
+    :not_rising => definition.meaning is :scale(_)
+    :power_too_large => true
+  }
+}
+
+spec fn begins_with(chain: Chain, definition: Definition) -> Bool {
+  chain.unit == definition.name
+    and chain.links.first() is some(link)
+    and link.line == definition.line
+}
+
 // Whether every unit that had a measure still has the same one.
 spec fn is_kept(earlier: Map<Text, Resolved>, later: Map<Text, Resolved>) -> Bool {
   every name: Text {
@@ -117,11 +214,43 @@ spec fn is_kept(earlier: Map<Text, Resolved>, later: Map<Text, Resolved>) -> Boo
   }
 }
 
+spec fn are_founded(
+  faults: Map<Int, Fault>,
+  definitions: [Definition],
+  resolved: Map<Text, Resolved>,
+) -> Bool {
+  every at, definition in definitions {
+    if faults.get(at) is some(fault) {
+      is_workable(definition, resolved) and is_founded(fault, definition, resolved)
+    }
+  }
+}
+
+proof fn powers_are_kept(
+  terms: [Term],
+  base: Str,
+  earlier: Map<Text, Resolved>,
+  later: Map<Text, Resolved>,
+) {
+  about is_kept(earlier, later), power_in_terms(terms, base, later)
+
+  require is_kept(earlier, later), every term in terms { earlier.has(term.name) }
+
+  claim power_in_terms(terms, base, later) == power_in_terms(terms, base, earlier)
+}
+
 fn resolve(definitions: [Definition]) -> (Map<Text, Resolved>, List<Problem>) {
   claim every definition in definitions {
     is_confirmed(definition, result.0)
       or any problem in result.1 { problem.definition == definition }
   }
+
+  claim every definition in definitions {
+    has_its_kind(definition, result.0)
+      or any problem in result.1 { problem.definition == definition }
+  }
+
+  claim every problem in result.1 { is_founded(problem.fault, problem.definition, result.0) }
 
   (resolved, faults) = settle_all(definitions)
   (resolved, problems_of(definitions, resolved, faults))
@@ -133,6 +262,12 @@ fn settle_all(definitions: [Definition]) -> (Map<Text, Resolved>, Map<Int, Fault
     if is_workable(definition, result.0) { result.1.has(at) or is_confirmed(definition, result.0) }
   }
 
+  claim every at, definition in definitions {
+    if is_workable(definition, result.0) { result.1.has(at) or has_its_kind(definition, result.0) }
+  }
+
+  claim are_founded(result.1, definitions, result.0)
+
   var resolved = Map<Text, Resolved>(), faults = Map<Int, Fault>()
   var pending = Agenda.new(definitions.map(definition => definition.terms()))
   while pending.next() is some(at) {
@@ -141,6 +276,12 @@ fn settle_all(definitions: [Definition]) -> (Map<Text, Resolved>, Map<Int, Fault
     invariant every each, definition in definitions {
       pending.owes(each) or faults.has(each) or is_confirmed(definition, resolved)
     }
+
+    invariant every each, definition in definitions {
+      pending.owes(each) or faults.has(each) or has_its_kind(definition, resolved)
+    }
+
+    invariant are_founded(faults, definitions, resolved)
 
     match settle(definitions[at], edit resolved) {
       some(fault) => faults[at] = fault
@@ -159,6 +300,8 @@ spec fn is_workable(definition: Definition, resolved: Map<Text, Resolved>) -> Bo
 fn settle(definition: Definition, edit resolved: Map<Text, Resolved>) -> Fault? {
   proved require is_workable(definition, resolved)
   claim if result is none { is_confirmed(definition, resolved) }
+  claim if result is none { has_its_kind(definition, resolved) }
+  claim if result is some(fault) { is_founded(fault, definition, resolved) }
   claim is_kept(old resolved, resolved)
   claim every name: Text {
     resolved.has(name) == ((old resolved).has(name) or result is none and name == definition.name)
@@ -170,7 +313,10 @@ fn settle(definition: Definition, edit resolved: Map<Text, Resolved>) -> Fault? 
     measure = measure_of(definition, resolved)
     if resolved.get(definition.name) is some(first) {
       if first.measure == measure { return none }
-      return :disagrees(chain_by(first.definition, resolved), chain_by(definition, resolved))
+      return :disagrees(
+        chain_by(first.definition, first.measure, resolved),
+        chain_by(definition, measure, resolved),
+      )
     }
 
     resolved[definition.name] = Resolved { measure, definition, rank: resolved.size }
@@ -191,6 +337,10 @@ fn problems_of(
     if faults.has(at) or not is_workable(definition, resolved) {
       any problem in result { problem.definition == definition }
     }
+  }
+
+  claim if are_founded(faults, definitions, resolved) {
+    every problem in result { is_founded(problem.fault, problem.definition, resolved) }
   }
 
   defined = Set.of(definitions.map(definition => definition.name))
@@ -303,10 +453,10 @@ fn product(factor: Fraction, terms: [Term], resolved: Map<Text, Resolved>) -> Me
 }
 
 // The chain that begins with this definition.
-fn chain_by(definition: Definition, resolved: Map<Text, Resolved>) -> Chain {
+fn chain_by(definition: Definition, measure: Measure, resolved: Map<Text, Resolved>) -> Chain {
   first = Link { factor: factor_of(definition), power: 1, line: definition.line }
   links = [first] + links_of(definition.terms(), resolved)
-  Chain { unit: definition.name, measure: measure_of(definition, resolved), links }
+  Chain { unit: definition.name, measure, links }
 }
 
 // Replaces each unit by its definition until only base units are left. Going down by rank, a unit's

@@ -1,8 +1,9 @@
 // Works through the calculations from top to bottom.
 import ./dimension { PowerTooLarge }
 import ./estimate { BadDivisor, Estimate }
+import ./kinds { Kind }
 import ./quantity { Mismatch, Quantity }
-import ./syntax { Calculation, Expression, Literal, Unit }
+import ./syntax { Calculation, Expression, Literal, Operator, Unit }
 import ./units { Unavailable, Units }
 import ./working { Trail, Working }
 
@@ -35,11 +36,14 @@ type Value = known(Quantity) | withheld
 
 pub fn evaluate(calculations: [Calculation], units: Units) -> List<Row> {
   var values = Map<Text, Value>(), trail = Trail.new(), rows = List<Row>()
-  for calculation in calculations {
+  for at, calculation in calculations {
+    invariant follow_rules(values, calculations[..at], units)
+
     var value = Value.withheld
     outcome = {
       if values.has(calculation.name) { fail BadName.repeated(calculation.name) }
-      quantity = physical(value_of(calculation.expression, values, units))
+      quantity =
+        physical(value_of(calculation.expression, values, units, proof_only(calculations[..at])))
 
       // Later lines can use the quantity even if it can't be shown in the requested unit.
       value = :known(quantity)
@@ -68,7 +72,46 @@ pub fn evaluate(calculations: [Calculation], units: Units) -> List<Row> {
   rows
 }
 
-fn value_of(expression: Expression, values: Values, units: Units) -> Quantity {
+spec fn kind(quantity: Quantity, base: Str) -> Kind {
+  Kind { power: quantity.dimension.power_of(base), is_temperature: quantity.is_temperature }
+}
+
+// Whether these are the values of the calculations above, each of the kind that the rules give it.
+spec fn follow_rules(values: Values, above: [Calculation], units: Units) -> Bool {
+  every base: Text {
+    every name: Text {
+      match values.get(name) {
+        some(:known(quantity)) => kinds.after(above, units, base).get(name) is some(some(found))
+          and found == kind(quantity, base)
+        some(:withheld) => kinds.after(above, units, base).has(name)
+        none => not kinds.after(above, units, base).has(name)
+      }
+    }
+  }
+}
+
+spec fn ruled_kind(expression: Expression, above: [Calculation], units: Units, base: Str) -> Kind? {
+  kinds.of_formula(expression, kinds.after(above, units, base), units, base)
+}
+
+fn value_of(
+  expression: Expression,
+  values: Values,
+  units: Units,
+  above: ProofOnly<[Calculation]>,
+) -> Quantity {
+  proved require follow_rules(values, above, units)
+  claim if succeeds {
+    every base: Text {
+      ruled_kind(expression, above, units, base) == kind(result, base)
+    }
+  }
+
+  claim if fails BadName.withheld(name) { values.get(name) is some(:withheld) }
+  claim if every base: Text { ruled_kind(expression, above, units, base) is not none } {
+    succeeds or fails BadName.withheld(_) or fails BadDivisor(_) or fails BelowAbsoluteZero(_)
+  }
+
   match expression {
     :literal(literal) => value_of_literal(literal, values, units)
     :name(name) => match values.get(name) {
@@ -76,22 +119,66 @@ fn value_of(expression: Expression, values: Values, units: Units) -> Quantity {
       some(:withheld) => fail BadName.withheld(name)
       none => fail BadName.unknown(name)
     }
-    :negated(inner) => value_of(inner, values, units).negated()
-    :power(base, exponent) => value_of(base, values, units).to_the(exponent)
+    :negated(inner) => value_of(inner, values, units, above).negated()
+    :power(base, exponent) => value_of(base, values, units, above).to_the(exponent)
     :series(first, steps) => {
-      var total = value_of(first, values, units)
-      for (operator, operand) in steps {
-        next = value_of(operand, values, units)
-        total = match operator {
-          :add => total.plus(next)
-          :subtract => total.minus(next)
-          :multiply => total.times(next)
-          :divide => total.over(next)
+      var total = value_of(first, values, units, above)
+      spec start = total
+      for done, (operator, operand) in steps {
+        invariant every base: Text {
+          kinds.of_steps(
+            kind(start, base),
+            steps,
+            done,
+            kinds.after(above, units, base),
+            units,
+            base,
+          ) == kind(total, base)
         }
+
+        prove every base: Text {
+          if ruled_kind(expression, above, units, base) is not none {
+            ruled_kind(operand, above, units, base) is some(right)
+              and kinds.of_operation(kind(total, base), operator, right) is not none
+          }
+        } by {
+          kinds.stays_senseless(
+            kind(start, base),
+            steps,
+            done + 1,
+            kinds.after(above, units, base),
+            units,
+            base,
+          )
+        }
+
+        total = apply(total, operator, value_of(operand, values, units, above))
       }
 
       total
     }
+  }
+}
+
+fn apply(left: Quantity, operator: Operator, right: Quantity) -> Quantity {
+  claim if succeeds {
+    every base: Text {
+      kinds.of_operation(kind(left, base), operator, kind(right, base)) == kind(result, base)
+    }
+  }
+
+  claim if every base: Text {
+    kinds.of_operation(kind(left, base), operator, kind(right, base)) is not none
+  } {
+    succeeds or fails BadDivisor(_)
+  }
+
+  proof dimension.same_powers_are_equal(left.dimension, right.dimension)
+  match operator {
+    :add => left.plus(right)
+    :subtract => left.minus(right)
+    :multiply => left.times(right)
+    :divide => left.over(right)
   }
 }
 

@@ -12,7 +12,7 @@ pub data Kind { power: Int, is_temperature: Bool = false }
 pub type Kinds = SpecMap<Text, Kind?>
 
 pub spec fn of_unit(unit: Unit, units: Units, base: Str) -> Kind? {
-  if any term in unit.terms { not units.offers(term.name) } { return none }
+  if not units.offers_all_of(unit) { return none }
 
   power = units.power_in(unit, base)
   if not fits(power) or not units.has_room_for(unit, base) { return none }

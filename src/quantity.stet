@@ -48,6 +48,9 @@ pub fn Quantity.is_below_absolute_zero(self) -> Bool {
 pub fn Quantity.in_unit(self, unit: Measure) -> Estimate {
   claim succeeds == (@dimension == unit.dimension and @is_temperature == (unit.zero is not none))
   claim if succeeds { same_powers(@dimension, unit.dimension) }
+  claim if same_powers(@dimension, unit.dimension) {
+    succeeds == (@is_temperature == (unit.zero is not none))
+  }
 
   if @dimension != unit.dimension { fail Mismatch.conversion(@dimension, unit.dimension) }
   if @is_temperature and unit.zero is none { fail Mismatch.temperature_as_difference }

@@ -34,10 +34,85 @@ pub data Row { calculation: Calculation, outcome: Outcome }
 type Values = Map<Text, Value>
 type Value = known(Quantity) | withheld
 
+// Whether a line's formula makes sense, and so does giving it in the unit that it asks for.
+spec fn is_sound(calculation: Calculation, above: [Calculation], units: Units) -> Bool {
+  every base: Text {
+    kinds.of_line(calculation, kinds.after(above, units, base), units, base) is some(found)
+      and if calculation.requested is some(unit) { kinds.of_unit(unit, units, base) == found }
+  }
+}
+
+spec fn is_fair(row: Row, is_sound_line: Bool, above: [Row]) -> Bool {
+  match row.outcome {
+    :step => is_sound_line and row.calculation.requested is none
+    :answer(answer) => is_sound_line and row.calculation.requested == answer.unit
+    :refused(:name(:withheld(name))) => is_refused(name, above)
+    // These depend on the numbers, or on the powers in a chain of factors.
+    :refused(:divisor(_) | :below_absolute_zero | :power_too_large) => true
+    :refused(_) => not is_sound_line
+  }
+}
+
+spec fn is_refused(name: Str, rows: [Row]) -> Bool {
+  any row in rows { row.calculation.name == name and row.outcome is :refused(_) }
+}
+
+// Whether a number in this unit goes into a line, by way of any number of lines above it.
+spec fn rests_on(calculations: [Calculation], at: Int, unit: Unit) -> Bool {
+  decreases max(at, 0)
+
+  calculation = calculations.get(at) else return false
+  calculation.expression.has_unit(unit) or any earlier in 0..at {
+    calculation.expression.has_name(calculations[earlier].name)
+      and rests_on(calculations, earlier, unit)
+  }
+}
+
+// Whether no unit that goes into an answer is withheld, and the answer has a chain for each.
+spec fn is_backed(outcome: Outcome, calculations: [Calculation], at: Int, units: Units) -> Bool {
+  :answer(answer) = outcome else return true
+  every unit: Unit {
+    if unit == answer.unit or rests_on(calculations, at, unit) {
+      units.offers_all_of(unit) and any chain in answer.working.chains { chain.unit == unit.text }
+    }
+  }
+}
+
 pub fn evaluate(calculations: [Calculation], units: Units) -> List<Row> {
+  claim result.map(row => row.calculation) == calculations
+  claim every at, row in result {
+    is_fair(row, is_sound(calculations[at], calculations[..at], units), result[..at])
+  }
+
+  claim every at, row in result { is_backed(row.outcome, calculations, at, units) }
+
   var values = Map<Text, Value>(), trail = Trail.new(), rows = List<Row>()
   for at, calculation in calculations {
+    invariant rows.map(row => row.calculation) == calculations[..at]
     invariant follow_rules(values, calculations[..at], units)
+    invariant every name: Text {
+      if values.get(name) is some(:withheld) { is_refused(name, rows) }
+    }
+
+    invariant every unit: Unit {
+      if trail.holds(unit) { units.offers_all_of(unit) }
+    }
+
+    invariant every done in 0..at { values.has(calculations[done].name) }
+    invariant every done in 0..at {
+      every unit: Unit {
+        if values.get(calculations[done].name) is some(:known(_))
+            and rests_on(calculations, done, unit) {
+          units.offers_all_of(unit) and trail.lists(calculations[done].name, unit.text)
+        }
+      }
+    }
+
+    invariant every done, row in rows {
+      is_fair(row, is_sound(calculations[done], calculations[..done], units), rows[..done])
+    }
+
+    invariant every done, row in rows { is_backed(row.outcome, calculations, done, units) }
 
     var value = Value.withheld
     outcome = {
@@ -65,6 +140,11 @@ pub fn evaluate(calculations: [Calculation], units: Units) -> List<Row> {
       })
     }
 
+    prove is_fair(
+      Row { calculation, outcome },
+      is_sound(calculation, calculations[..at], units),
+      rows,
+    )
     values[calculation.name] = value
     rows.push(Row { calculation, outcome })
   }
@@ -94,6 +174,15 @@ spec fn ruled_kind(expression: Expression, above: [Calculation], units: Units, b
   kinds.of_formula(expression, kinds.after(above, units, base), units, base)
 }
 
+spec fn is_available(expression: Expression, values: Values, units: Units) -> Bool {
+  (every unit: Unit {
+    if expression.has_unit(unit) { units.offers_all_of(unit) }
+  })
+    and every name: Text {
+      if expression.has_name(name) { values.get(name) is some(:known(_)) }
+    }
+}
+
 fn value_of(
   expression: Expression,
   values: Values,
@@ -107,6 +196,7 @@ fn value_of(
     }
   }
 
+  claim if succeeds { is_available(expression, values, units) }
   claim if fails BadName.withheld(name) { values.get(name) is some(:withheld) }
   claim if every base: Text { ruled_kind(expression, above, units, base) is not none } {
     succeeds or fails BadName.withheld(_) or fails BadDivisor(_) or fails BelowAbsoluteZero(_)
@@ -125,6 +215,7 @@ fn value_of(
       var total = value_of(first, values, units, above)
       spec start = total
       for done, (operator, operand) in steps {
+        invariant every at in 0..done { is_available(steps[at].1, values, units) }
         invariant every base: Text {
           kinds.of_steps(
             kind(start, base),

@@ -70,6 +70,25 @@ pub type Expression =
   | power(Expression, Int)
   | series(Expression, List<(Operator, Expression)>)  // It's worked from left to right.
 
+// Whether a number in the formula is written in this unit.
+pub spec fn Expression.has_unit(self, unit: Unit) -> Bool {
+  match self {
+    :literal(literal) => literal.unit == unit
+    :name(_) => false
+    :negated(inner) | :power(inner, _) => inner.has_unit(unit)
+    :series(first, steps) => first.has_unit(unit) or any step in steps { step.1.has_unit(unit) }
+  }
+}
+
+pub spec fn Expression.has_name(self, name: Str) -> Bool {
+  match self {
+    :literal(_) => false
+    :name(written) => written == name
+    :negated(inner) | :power(inner, _) => inner.has_name(name)
+    :series(first, steps) => first.has_name(name) or any step in steps { step.1.has_name(name) }
+  }
+}
+
 // A calculation that requests a unit is an answer, and the others are steps on the way to one.
 pub data Calculation { name: Text, expression: Expression, requested: Unit?, line: Line }
 

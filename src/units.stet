@@ -522,6 +522,10 @@ pub spec fn Units.offers(self, name: Str) -> Bool {
   @resolved.has(name) and not @withheld.has(name)
 }
 
+pub spec fn Units.offers_all_of(self, unit: Unit) -> Bool {
+  every term in unit.terms { @offers(term.name) }
+}
+
 pub spec fn Units.power_in(self, unit: Unit, base: Str) -> Int {
   power_in_terms(unit.terms, base, @resolved)
 }
@@ -534,7 +538,7 @@ pub spec fn Units.is_scale(self, unit: Unit) -> Bool { is_lone_scale(unit, @reso
 
 // This is the only way for a calculation to get a unit's measure.
 pub fn Units.measure(self, unit: Unit) -> Measure {
-  claim (fails Unavailable(_)) == any term in unit.terms { not @offers(term.name) }
+  claim (fails Unavailable(_)) == not @offers_all_of(unit)
   claim fails Unavailable(_) or succeeds == every base: Text { @has_room_for(unit, base) }
   claim if succeeds {
     every term in unit.terms { not @withheld.has(term.name) }
@@ -554,6 +558,9 @@ pub fn Units.measure(self, unit: Unit) -> Measure {
 }
 
 pub fn Units.chain(self, unit: Unit) -> Chain {
+  claim (fails Unavailable(_)) == not @offers_all_of(unit)
+  claim if succeeds { result.unit == unit.text }
+
   measure = @measure(unit)
   Chain { unit: unit.text, measure, links: links_of(unit.terms, @resolved) }
 }

@@ -1,31 +1,90 @@
 // Keeps track of what each calculation rests on, so that an answer can show its working.
 import graph
 import ./syntax { Calculation, Expression, Line, Unit }
-import ./units { Chain, Units }
+import ./units { Chain, Unavailable, Units }
 
 pub data Working { lines: List<Line>, chains: List<Chain> }
 
-data Entry {
+type Entry {
   line: Line,
   position: Size,
   inputs: List<Text> = [],         // The calculations that it names.
   units: Map<Text, Unit> = Map(),  // Its own, and those of all that it rests on, by their text.
   is_shown: Bool = false,
 }
+  claim every text, unit in @units { unit.text == text }
+
+spec fn Entry.holds(self, unit: Unit) -> Bool { @units.get(unit.text) == unit }
 
 // The calculations that have a value, by name.
 pub type Trail { entries: Map<Text, Entry> }
+
+// Whether a calculation's working would have a chain for the unit that's written this way.
+pub spec fn Trail.lists(self, name: Str, text: Str) -> Bool {
+  @entries.get(name) is some(entry) and entry.units.has(text)
+}
+
+// Whether any calculation's working would have a chain for this unit.
+pub spec fn Trail.holds(self, unit: Unit) -> Bool {
+  any name: Text { @entries.get(name) is some(entry) and entry.holds(unit) }
+}
 
 pub fn Trail.new() -> Trail { Trail { entries: Map() } }
 
 // Every calculation that this one names must have been added.
 pub fn Trail.add(edit self, calculation: Calculation) {
+  spec formula = calculation.expression
+  claim every unit: Unit {
+    if formula.has_unit(unit) { @lists(calculation.name, unit.text) }
+  }
+
+  claim every name: Text {
+    every text: Text {
+      if (old self).lists(name, text) and formula.has_name(name) { @lists(calculation.name, text) }
+    }
+  }
+
+  claim every name: Text {
+    every text: Text {
+      if (old self).lists(name, text) and name != calculation.name { @lists(name, text) }
+    }
+  }
+
+  claim every unit: Unit {
+    if @holds(unit) { (old self).holds(unit) or formula.has_unit(unit) }
+  }
+
   var entry = Entry { line: calculation.line, position: @entries.size }
   @gather(calculation.expression, edit entry)
   @entries[calculation.name] = entry
 }
 
+// Whether the entry has the formula's own units, and those of each calculation that it names.
+spec fn Trail.is_gathered(self, formula: Expression, entry: Entry) -> Bool {
+  (every unit: Unit {
+    if formula.has_unit(unit) { entry.units.has(unit.text) }
+  })
+    and every name: Text {
+      every text: Text {
+        if formula.has_name(name) and @lists(name, text) { entry.units.has(text) }
+      }
+    }
+}
+
+// Whether an entry lost no unit, and any that it gained came from the formula or the trail.
+spec fn Trail.only_gained(self, before: Entry, after: Entry, formula: Expression) -> Bool {
+  (every text: Text {
+    if before.units.has(text) { after.units.has(text) }
+  })
+    and every unit: Unit {
+      if after.holds(unit) { before.holds(unit) or formula.has_unit(unit) or @holds(unit) }
+    }
+}
+
 fn Trail.gather(self, expression: Expression, edit entry: Entry) {
+  claim @is_gathered(expression, entry)
+  claim @only_gained(old entry, entry, expression)
+
   match expression {
     :literal(literal) => entry.units[literal.unit.text] = literal.unit
     :name(name) => {
@@ -35,7 +94,13 @@ fn Trail.gather(self, expression: Expression, edit entry: Entry) {
     :negated(inner) | :power(inner, _) => @gather(inner, edit entry)
     :series(first, steps) => {
       @gather(first, edit entry)
-      for (_, operand) in steps { @gather(operand, edit entry) }
+      for done, (_, operand) in steps {
+        invariant @only_gained(old entry, entry, expression)
+        invariant @is_gathered(first, entry)
+        invariant every at in 0..done { @is_gathered(steps[at].1, entry) }
+
+        @gather(operand, edit entry)
+      }
     }
   }
 }
@@ -43,6 +108,26 @@ fn Trail.gather(self, expression: Expression, edit entry: Entry) {
 // Returns the chain of every unit that went into an answer. Its lines go back only as far as
 // earlier answers, or a running total would repeat the whole sheet at every row.
 pub fn Trail.show(edit self, name: Str, requested: Unit, catalog: Units) -> Working {
+  claim if succeeds {
+    every text: Text {
+      if text == requested.text or @lists(name, text) {
+        any chain in result.chains { chain.unit == text }
+      }
+    }
+  }
+
+  claim if fails Unavailable(_) {
+    any unit: Unit {
+      (unit == requested or @holds(unit)) and not catalog.offers_all_of(unit)
+    }
+  }
+
+  claim every each: Text {
+    every text: Text { @lists(each, text) == (old self).lists(each, text) }
+  }
+
+  claim every unit: Unit { @holds(unit) == (old self).holds(unit) }
+
   var used = copy @entries[name].units
   used[requested.text] = requested
   chains = used.map((_, unit) => catalog.chain(unit))

@@ -1,6 +1,9 @@
+import random
 import scan
 import ./parser
+import ./rational { Rational }
 import ./tokens
+import ./world { Addition, World }
 
 fn units_of(text: Str) -> Units {
   Units.new(parser.parse([parser.File { name: "f", text }]).definitions)
@@ -92,6 +95,25 @@ test "a unit is given just when all of its chains agree" (rules: List<Rule>) {
     size = sizes[Int(name)].keys()[0]
     expect units.in_base_units(name.name)
       == if size < 0 { "1/{2.pow(-size)} m" } else { "{2.pow(size)} m" }
+  }
+}
+
+type Additions = List<Addition> where it.size <= 12
+
+test "compound units, new dimensions and scales are given just when their definitions agree" (
+  additions: Additions,
+  seed: u64,
+) {
+  var rng = random.new(seed)
+  drawn = World([Addition.multiple, :scale] + additions, edit rng)
+  units = units_of(drawn.text())
+  doubtful = drawn.doubtful_names()
+  expect units.withheld == doubtful
+
+  for truth in drawn.units.filter(each => not doubtful.has(each.text())) {
+    measure = units.measure(unit(truth.text()))
+    expect Rational.parse(measure.size.text) == truth.size
+    expect measure.zero.map(zero => Rational.parse(zero.text)) == truth.zero
   }
 }
 

@@ -3,7 +3,7 @@ import scan
 import ./parser
 import ./rational { Rational }
 import ./tokens
-import ./world { Addition, World }
+import ./world { Addition, Additions, World }
 
 fn units_of(text: Str) -> Units {
   Units.new(parser.parse([parser.File { name: "f", text }]).definitions)
@@ -97,8 +97,6 @@ test "a unit is given just when all of its chains agree" (rules: List<Rule>) {
       == if size < 0 { "1/{2.pow(-size)} m" } else { "{2.pow(size)} m" }
   }
 }
-
-type Additions = List<Addition> where it.size <= 12
 
 test "compound units, new dimensions and scales are given just when their definitions agree" (
   additions: Additions,

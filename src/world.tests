@@ -84,6 +84,7 @@ pub data World { units: List<TrueUnit>, statements: List<Statement> = [] }
 pub type Slip = size | dimension | zero
 
 pub type Addition = base | multiple | scale | restatement(Slip?)
+pub type Additions = List<Addition> where it.size <= 12
 
 // The seed chooses the units and numbers in each line, and the order of the lines.
 pub fn World.new(additions: [Addition], edit rng: random.Rng) -> World {

@@ -1,0 +1,95 @@
+// Holds the printed answers to drawn worksheets against the model in model_sheet.tests.
+import random
+import ./model_sheet { Amount, ModelLine, ModelSheet, Plan }
+import ./printed_chains { chains_in, halves, report_blocks }
+import ./rational { Rational, last_place, ten_to_the }
+import ./world { Addition, TrueUnit, World }
+
+type Plans = List<Plan> where it.size <= 5
+
+const additions: List<Addition> = [
+  :base,
+  :multiple,
+  :scale,
+  :multiple,
+  :restatement(none),
+  :scale,
+  :multiple,
+]
+
+test "each printed answer has the model's value, give or take, digits and chains" (
+  plans: Plans,
+  last: Plan,
+  seed: u64,
+) {
+  var rng = random.new(seed)
+  var sheet = ModelSheet { drawn: World(additions, edit rng) }
+  for plan in plans + [Plan { ..last, is_answer: true }] { sheet.add(plan, edit rng) }
+
+  blocks = report_blocks(sheet.drawn, sheet.lines.map(line => line.text()).join("\n"))
+  shown = sheet.lines.filter(line => line.requested is not none or line.formula.amount is none)
+  expect blocks.size == shown.size
+  for at, line in shown {
+    if line.formula.amount is some(amount) and line.requested is some(unit) {
+      expect blocks[at].starts_with("{line.name} = ")
+      expect_numbers(halves(blocks[at], " = ").1, amount, unit)
+      expect_chains(blocks[at], line.formula.units + [unit], sheet.drawn)
+    } else {
+      expect blocks[at].starts_with("{line.name} is withheld: ")
+    }
+  }
+}
+
+// Returns the number in a text such as "215/9 degC (about 23.88889)".
+fn number_before(suffix: Str, text: Str) -> Text {
+  number = text.cut(' ').0
+  expect text.cut_text(" (about ").0 == "{number}{suffix}"
+  number
+}
+
+fn expect_numbers(text: Str, amount: Amount, unit: TrueUnit) {
+  lines = text.lines()
+  value = unit.reading_of(amount.value)
+  slips = amount.lowest_and_highest().map(end => unit.reading_of(end).distance(value))
+  margin = if slips[0].is_less(slips[1]) { slips[1] } else { slips[0] }
+  if margin.sign() == 0 {
+    expect Rational.parse(number_before("{unit.suffix()} exactly", lines[0])) == value
+    return
+  }
+
+  (unrounded, give_or_take) = halves(halves(lines[1], "before rounding: ").1, ", give or take ")
+  expect Rational.parse(number_before(unit.suffix(), unrounded)) == value
+
+  // The give or take is the worst case, rounded up to two digits.
+  stated = number_before(unit.suffix(), give_or_take)
+  (most, step) = (Rational.parse(stated), ten_to_the(last_place(stated)))
+  expect most.minus(step).is_less(margin) and not most.is_less(margin)
+  expect not margin.is_less(step.times(Rational(10)))
+
+  // The last digit couldn't move by 5, one more could, and it's the nearest to the value.
+  answer = number_before(unit.suffix(), lines[0])
+  (rounded, digit) = (Rational.parse(answer), ten_to_the(last_place(answer)))
+  half_digit = digit.over(Rational(2))
+  expect margin.is_less(digit.times(Rational(5))) and not margin.is_less(half_digit)
+  expect not half_digit.is_less(rounded.distance(value))
+
+  // Nobody is misled, whatever the measured things really were.
+  truth = unit.reading_of(amount.truth)
+  expect not most.is_less(truth.distance(value))
+  expect truth.distance(rounded).is_less(digit.times(Rational(11, 2)))
+}
+
+fn expect_chains(block: Str, used: [TrueUnit], drawn: World) {
+  chains = chains_in(block, drawn)
+  for chain in chains {
+    expect used.any(unit => unit.text() == chain.unit)
+    chain.expect_convincing()
+  }
+
+  for unit in used {
+    found = chains.filter(chain => chain.unit == unit.text())
+    is_in_base_units = world.combined(Map(), unit.named_powers(), 1) == unit.bases
+    expect found.map(chain => (chain.size, chain.bases, chain.zero))
+      == if is_in_base_units { [] } else { [(unit.size, unit.bases, unit.zero)] }
+  }
+}

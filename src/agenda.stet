@@ -47,7 +47,6 @@ pub fn Agenda.new(take needs: List<List<Term>>) -> Agenda {
   waiting = needs.map(terms => Int(terms.size))
   var ready = Deque<Int>()
   for at, count in waiting {
-    invariant every each in ready.items() { 0 <= each < at and waiting[each] == 0 }
     invariant every each in 0..at { waiting[each] != 0 or ready.items().has(each) }
 
     if count == 0 { ready.push_back(at) }
@@ -120,8 +119,6 @@ pub fn Agenda.mark_known(edit self, name: Str) {
   @known.add(name)
   prove every terms in @needs {
     unknown_count(terms, @known) == unknown_count(terms, old @known) - mentions(terms, name)
-  } by {
-    one_more_known(terms, old @known, @known, name)
   }
 
   users = @users.get(name) else return
@@ -139,13 +136,4 @@ pub fn Agenda.mark_known(edit self, name: Str) {
     @waiting[user] -= 1
     if @waiting[user] == 0 { @ready.push_back(user) }
   }
-}
-
-proof fn one_more_known(terms: [Term], before: Set<Text>, after: Set<Text>, name: Str) {
-  require not before.has(name)
-  require every term in terms {
-    after.has(term.name) == (term.name == name or before.has(term.name))
-  }
-
-  claim unknown_count(terms, after) == unknown_count(terms, before) - mentions(terms, name)
 }

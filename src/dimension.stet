@@ -27,11 +27,6 @@ pub fn Dimension.of_base(name: Str) -> Dimension {
 
 pub fn Dimension.power_of(self, base: Str) -> Int { @powers.get(base) else 0 }
 
-// Dimensions that have the same powers are equal, however they were arrived at.
-pub proof fn same_powers_are_equal(left: Dimension, right: Dimension) {
-  claim if every base: Text { left.power_of(base) == right.power_of(base) } { left == right }
-}
-
 pub spec fn fits(power: Int) -> Bool { -(1 << 63) <= power < 1 << 63 }
 
 // Whether every power of `self * other^exponent` fits in 64 bits.

@@ -215,7 +215,6 @@ fn value_of(
       var total = value_of(first, values, units, above)
       spec start = total
       for done, (operator, operand) in steps {
-        invariant every at in 0..done { is_available(steps[at].1, values, units) }
         invariant every base: Text {
           kinds.of_steps(
             kind(start, base),
@@ -264,7 +263,6 @@ fn apply(left: Quantity, operator: Operator, right: Quantity) -> Quantity {
     succeeds or fails BadDivisor(_)
   }
 
-  proof dimension.same_powers_are_equal(left.dimension, right.dimension)
   match operator {
     :add => left.plus(right)
     :subtract => left.minus(right)

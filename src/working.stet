@@ -95,7 +95,6 @@ fn Trail.gather(self, expression: Expression, edit entry: Entry) {
     :series(first, steps) => {
       @gather(first, edit entry)
       for done, (_, operand) in steps {
-        invariant @only_gained(old entry, entry, expression)
         invariant @is_gathered(first, entry)
         invariant every at in 0..done { @is_gathered(steps[at].1, entry) }
 

@@ -26,7 +26,7 @@ pub data Amount {
   corners: List<Rational>,  // What it comes to for every mix of its parts' highest and lowest.
 }
 
-pub type Operand = measurement | exact | temperature | earlier_line
+pub type Operand = measurement | exact | temperature | quotient | earlier_line
 
 pub type Step =
   | add(Operand)
@@ -149,7 +149,21 @@ pub data ModelSheet { drawn: World, lines: List<ModelLine> = [] }
 type Steps = List<Step> where it.size <= 4
 pub data Plan { first: Operand, steps: Steps, is_answer: Bool }
 
-pub fn ModelSheet.add(edit self, plan: Plan, edit rng: random.Rng) {
+pub type Plans = List<Plan> where it.size <= 5
+
+// Its units all agree, and its last line is an answer.
+pub fn ModelSheet.new(plans: Plans, last: Plan, seed: u64) -> ModelSheet {
+  var rng = random.new(seed)
+  drawn =
+    World([:base, :multiple, :scale, :multiple, :restatement(none), :scale, :multiple], edit rng)
+  var sheet = ModelSheet { drawn }
+  for plan in plans + [Plan { ..last, is_answer: true }] { sheet.add(plan, edit rng) }
+  sheet
+}
+
+pub fn ModelSheet.text(self) -> Text { @lines.map(line => line.text()).join("\n") }
+
+fn ModelSheet.add(edit self, plan: Plan, edit rng: random.Rng) {
   var formula = @operand(plan.first, edit rng)
   for step in plan.steps {
     next = @after(formula, step, edit rng)
@@ -167,6 +181,11 @@ pub fn ModelSheet.add(edit self, plan: Plan, edit rng: random.Rng) {
 }
 
 fn ModelSheet.operand(self, operand: Operand, edit rng: random.Rng) -> Formula {
+  // Its range is lopsided, so its two ends can't be mistaken for each other.
+  if operand is :quotient {
+    return @operand(:measurement, edit rng).joined('/', @operand(:measurement, edit rng))
+  }
+
   if operand is :earlier_line and not @lines.is_empty() {
     line = @lines[rng.below(@lines.size)]
     amount = line.formula.amount.map(each => Amount { ..each, corners: each.lowest_and_highest() })

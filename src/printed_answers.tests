@@ -1,32 +1,16 @@
 // Holds the printed answers to drawn worksheets against the model in model_sheet.tests.
-import random
-import ./model_sheet { Amount, ModelLine, ModelSheet, Plan }
+import ./model_sheet { Amount, ModelSheet, Plan, Plans }
 import ./printed_chains { chains_in, halves, report_blocks }
 import ./rational { Rational, last_place, ten_to_the }
-import ./world { Addition, TrueUnit, World }
-
-type Plans = List<Plan> where it.size <= 5
-
-const additions: List<Addition> = [
-  :base,
-  :multiple,
-  :scale,
-  :multiple,
-  :restatement(none),
-  :scale,
-  :multiple,
-]
+import ./world { TrueUnit, World }
 
 test "each printed answer has the model's value, give or take, digits and chains" (
   plans: Plans,
   last: Plan,
   seed: u64,
 ) {
-  var rng = random.new(seed)
-  var sheet = ModelSheet { drawn: World(additions, edit rng) }
-  for plan in plans + [Plan { ..last, is_answer: true }] { sheet.add(plan, edit rng) }
-
-  blocks = report_blocks(sheet.drawn, sheet.lines.map(line => line.text()).join("\n"))
+  sheet = ModelSheet(plans, last, seed)
+  blocks = report_blocks(sheet.drawn, sheet.text())
   shown = sheet.lines.filter(line => line.requested is not none or line.formula.amount is none)
   expect blocks.size == shown.size
   for at, line in shown {

@@ -1,4 +1,6 @@
+import ./model_sheet { ModelSheet, Plan, Plans }
 import ./parser
+import ./rational { Rational }
 
 const common = """
   unit ft = 0.3048 m
@@ -130,4 +132,23 @@ test "nothing is colder than absolute zero" {
   expect last_outcome("x = 5 K - -1 K") == :refused(:below_absolute_zero)
   expect last_outcome("x = 5 K - 6 delta K") == :refused(:below_absolute_zero)
   expect last_value("x = 5 K - 5 delta K -> K") == "0"
+}
+
+// The printed give or take shows only the further end.
+test "both ends of each answer's range are the worst case" (plans: Plans, last: Plan, seed: u64) {
+  model = ModelSheet(plans, last, seed)
+  worksheet =
+    parser.parse([parser.File { name: "f", text: "{model.drawn.text()}\n{model.text()}" }])
+  rows = evaluate(worksheet.calculations, Units.new(worksheet.definitions))
+  for at, line in model.lines {
+    match (rows[at].outcome, line.formula.amount, line.requested) {
+      (:answer(Answer { reading, .. }), some(amount), some(unit)) => {
+        ends = [reading.low, reading.high].map(end => unit.in_base_units(Rational.parse(end.text)))
+        expect ends == amount.lowest_and_highest()
+      }
+      (outcome, some(_), _) => expect outcome is :step
+      (outcome, none, _) =>
+        expect outcome is :refused(:divisor(_) | :below_absolute_zero | :name(:withheld(_)))
+    }
+  }
 }

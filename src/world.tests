@@ -86,7 +86,7 @@ pub type Slip = size | dimension | zero
 pub type Addition = base | multiple | scale | restatement(Slip?)
 pub type Additions = List<Addition> where it.size <= 12
 
-// The seed chooses the units and numbers in each line, and the order of the lines.
+// `rng` chooses the units and numbers in each line, and the order of the lines.
 pub fn World.new(additions: [Addition], edit rng: random.Rng) -> World {
   var world = World { units: [base_unit("m"), base_unit("s"), base_unit("K")] }
   for at, addition in additions {

@@ -42,6 +42,7 @@ spec fn is_sound(calculation: Calculation, above: [Calculation], units: Units) -
   }
 }
 
+// Whether a line is accepted only if it's sound, and a sound one isn't refused without cause.
 spec fn is_fair(row: Row, is_sound_line: Bool, above: [Row]) -> Bool {
   match row.outcome {
     :step => is_sound_line and row.calculation.requested is none
@@ -78,6 +79,12 @@ spec fn is_backed(outcome: Outcome, calculations: [Calculation], at: Int, units:
   }
 }
 
+spec fn is_converted(outcome: Outcome) -> Bool {
+  if outcome is :answer(answer) {
+    any Quantity.in_unit(_, _) returned reading { reading == answer.reading }
+  }
+}
+
 pub fn evaluate(calculations: [Calculation], units: Units) -> List<Row> {
   claim result.map(row => row.calculation) == calculations
   claim every at, row in result {
@@ -85,6 +92,9 @@ pub fn evaluate(calculations: [Calculation], units: Units) -> List<Row> {
   }
 
   claim every at, row in result { is_backed(row.outcome, calculations, at, units) }
+
+  // Every answer has been through the check that it converts back.
+  claim every row in result { is_converted(row.outcome) }
 
   var values = Map<Text, Value>(), trail = Trail.new(), rows = List<Row>()
   for at, calculation in calculations {
@@ -98,21 +108,13 @@ pub fn evaluate(calculations: [Calculation], units: Units) -> List<Row> {
       if trail.holds(unit) { units.offers_all_of(unit) }
     }
 
-    invariant every done in 0..at { values.has(calculations[done].name) }
-    invariant every done in 0..at {
-      every unit: Unit {
-        if values.get(calculations[done].name) is some(:known(_))
-            and rests_on(calculations, done, unit) {
-          units.offers_all_of(unit) and trail.lists(calculations[done].name, unit.text)
-        }
-      }
-    }
-
+    invariant are_traced(calculations, at, values, trail, units)
     invariant every done, row in rows {
       is_fair(row, is_sound(calculations[done], calculations[..done], units), rows[..done])
     }
 
     invariant every done, row in rows { is_backed(row.outcome, calculations, done, units) }
+    invariant every row in rows { is_converted(row.outcome) }
 
     var value = Value.withheld
     outcome = {
@@ -174,6 +176,38 @@ spec fn ruled_kind(expression: Expression, above: [Calculation], units: Units, b
   kinds.of_formula(expression, kinds.after(above, units, base), units, base)
 }
 
+spec fn kind_so_far(
+  first: Quantity,
+  steps: [(Operator, Expression)],
+  count: Int,
+  above: [Calculation],
+  units: Units,
+  base: Str,
+) -> Kind? {
+  kinds.of_steps(kind(first, base), steps, count, kinds.after(above, units, base), units, base)
+}
+
+// Whether every unit that went into a value, in the first `count` lines, is offered and on its
+// trail.
+spec fn are_traced(
+  calculations: [Calculation],
+  count: Int,
+  values: Values,
+  trail: Trail,
+  units: Units,
+) -> Bool {
+  every at, calculation in calculations {
+    if at < count {
+      values.has(calculation.name) and every unit: Unit {
+        if values.get(calculation.name) is some(:known(_)) and rests_on(calculations, at, unit) {
+          units.offers_all_of(unit) and trail.lists(calculation.name, unit.text)
+        }
+      }
+    }
+  }
+}
+
+// Whether a formula uses no unit or line that's unknown or withheld.
 spec fn is_available(expression: Expression, values: Values, units: Units) -> Bool {
   (every unit: Unit {
     if expression.has_unit(unit) { units.offers_all_of(unit) }
@@ -216,30 +250,14 @@ fn value_of(
       spec start = total
       for done, (operator, operand) in steps {
         invariant every base: Text {
-          kinds.of_steps(
-            kind(start, base),
-            steps,
-            done,
-            kinds.after(above, units, base),
-            units,
-            base,
-          ) == kind(total, base)
+          kind_so_far(start, steps, done, above, units, base) == kind(total, base)
         }
 
+        // If the whole formula makes sense, so does this step.
         prove every base: Text {
           if ruled_kind(expression, above, units, base) is not none {
-            ruled_kind(operand, above, units, base) is some(right)
-              and kinds.of_operation(kind(total, base), operator, right) is not none
+            kind_so_far(start, steps, done + 1, above, units, base) is not none
           }
-        } by {
-          kinds.stays_senseless(
-            kind(start, base),
-            steps,
-            done + 1,
-            kinds.after(above, units, base),
-            units,
-            base,
-          )
         }
 
         total = apply(total, operator, value_of(operand, values, units, above))

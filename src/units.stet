@@ -1,4 +1,6 @@
 // Works out every unit in base units, and withholds those that can't be relied on.
+part units_rules
+
 import graph
 import ./agenda { Agenda }
 import ./arithmetic { Arithmetic, Fraction }
@@ -59,11 +61,11 @@ pub fn Units.new(written: [Definition]) -> Units {
     result.withheld.has(definition.name) or has_its_kind(definition, result.resolved)
   }
 
-  // Nothing is withheld but the units at fault and those that rest on them.
   claim every problem in result.problems {
     is_founded(problem.fault, problem.definition, result.resolved)
   }
 
+  // Nothing is withheld but the units at fault and those that rest on them.
   claim every names: Set<Text> {
     if has_all_dependents(names, written)
         and every problem in result.problems { names.has(problem.definition.name) } {
@@ -93,25 +95,6 @@ fn with_dependents(names: [Text], definitions: [Definition]) -> Set<Text> {
   graph.reachable(names, name => dependents.get(name) else [])
 }
 
-proof fn stays_inside(found: [Text], starts: [Text], definitions: [Definition], other: Set<Text>) {
-  require every at, name in found {
-    starts.has(name) or any earlier in 0..at { rests_on(name, found[earlier], definitions) }
-  }
-
-  require has_all_dependents(other, definitions), every name in starts { other.has(name) }
-  claim every name in found { other.has(name) }
-
-  if found.size > 0 {
-    stays_inside(found[..found.size - 1], starts, definitions, other)
-  }
-}
-
-spec fn rests_on(dependent: Str, name: Str, definitions: [Definition]) -> Bool {
-  any definition in definitions {
-    definition.name == dependent and any term in definition.terms() { term.name == name }
-  }
-}
-
 // For each unit, the units that are defined directly in terms of it.
 fn dependents_of(definitions: [Definition]) -> Map<Text, List<Text>> {
   claim every definition in definitions {
@@ -132,111 +115,8 @@ fn dependents_of(definitions: [Definition]) -> Map<Text, List<Text>> {
   dependents
 }
 
-// Whatever is defined in terms of a unit in the set is in the set too.
-spec fn has_all_dependents(names: Set<Text>, definitions: [Definition]) -> Bool {
-  every definition in definitions {
-    every term in definition.terms() {
-      if names.has(term.name) { names.has(definition.name) }
-    }
-  }
-}
-
 fn built_in(name: Str) -> Definition {
   Definition { name, meaning: :base, line: Line { place: "built in", text: "base {name}" } }
-}
-
-// Whether a definition was worked out from these measures of the units that it names, and came to
-// exactly this measure of its own unit.
-spec fn is_confirmed(definition: Definition, resolved: Map<Text, Resolved>) -> Bool {
-  any measure_of(worked, known) returned measure {
-    worked == definition
-      and is_kept(known, resolved)
-      and resolved.get(definition.name) is some(own)
-      and own.measure == measure
-  }
-}
-
-// Whether a unit has the dimension that a definition says, and is a scale just if that says so.
-spec fn has_its_kind(definition: Definition, resolved: Map<Text, Resolved>) -> Bool {
-  resolved.get(definition.name) is some(own)
-    and is_workable(definition, resolved)
-    and is_kind_of(own.measure, definition, resolved)
-}
-
-spec fn is_kind_of(
-  measure: Measure,
-  definition: Definition,
-  resolved: Map<Text, Resolved>,
-) -> Bool {
-  is_scale =
-    definition.meaning is :scale(_) or definition.meaning is :base and definition.name == "K"
-  (measure.zero is not none) == is_scale and every base: Text {
-    measure.dimension.power_of(base) == match definition.meaning {
-      :base => if base == definition.name { 1 } else { 0 }
-      :multiple(_, unit) => power_in_terms(unit.terms, base, resolved)
-      :scale(scale) => power_in_term(Term { name: scale.known, power: 1 }, base, resolved)
-    }
-  }
-}
-
-// Whether a fault is true of a definition.
-spec fn is_founded(fault: Fault, definition: Definition, resolved: Map<Text, Resolved>) -> Bool {
-  match fault {
-    :disagrees(first, second) => resolved.get(definition.name) is some(own)
-      and first.measure == own.measure
-      and first.measure != second.measure
-      and begins_with(first, own.definition)
-      and begins_with(second, definition)
-    :undefined(name) | :ungrounded(name) => not resolved.has(name)
-      and any term in definition.terms() { term.name == name }
-    :multiple_of_scale(_) =>
-      definition.meaning is :multiple(_, unit) and is_lone_scale(unit, resolved)
-    :not_a_scale(name) => definition.meaning is :scale(scale)
-      and scale.known == name
-      and resolved.has(name)
-      and not names_scale(name, resolved)
-    // The rest of these two is left to tests.
-    :not_rising => definition.meaning is :scale(_)
-    :power_too_large => true
-  }
-}
-
-spec fn begins_with(chain: Chain, definition: Definition) -> Bool {
-  chain.unit == definition.name
-    and chain.links.first() is some(link)
-    and link.line == definition.line
-}
-
-// Whether every unit that had a measure still has the same one.
-spec fn is_kept(earlier: Map<Text, Resolved>, later: Map<Text, Resolved>) -> Bool {
-  every name: Text {
-    if earlier.has(name) { identical(later.get(name), earlier.get(name)) }
-  }
-}
-
-spec fn are_founded(
-  faults: Map<Int, Fault>,
-  definitions: [Definition],
-  resolved: Map<Text, Resolved>,
-) -> Bool {
-  every at, definition in definitions {
-    if faults.get(at) is some(fault) {
-      is_workable(definition, resolved) and is_founded(fault, definition, resolved)
-    }
-  }
-}
-
-proof fn powers_are_kept(
-  terms: [Term],
-  base: Str,
-  earlier: Map<Text, Resolved>,
-  later: Map<Text, Resolved>,
-) {
-  about is_kept(earlier, later), power_in_terms(terms, base, later)
-
-  require is_kept(earlier, later), every term in terms { earlier.has(term.name) }
-
-  claim power_in_terms(terms, base, later) == power_in_terms(terms, base, earlier)
 }
 
 fn resolve(definitions: [Definition]) -> (Map<Text, Resolved>, List<Problem>) {
@@ -290,10 +170,6 @@ fn settle_all(definitions: [Definition]) -> (Map<Text, Resolved>, Map<Int, Fault
   }
 
   (resolved, faults)
-}
-
-spec fn is_workable(definition: Definition, resolved: Map<Text, Resolved>) -> Bool {
-  every term in definition.terms() { resolved.has(term.name) }
 }
 
 // Gives a definition's unit its measure, or else checks the measure that it already has.
@@ -485,36 +361,6 @@ fn add_powers(edit powers: Map<Text, Int>, terms: [Term], exponent: Int) {
     edit power = powers.get_or_insert(term.name, 0)
     power = term.power.checked_mul(exponent)?.checked_add(power) else fail PowerTooLarge {}
   }
-}
-
-// The power of a base unit in one term, such as 6 for m in L^2.
-spec fn power_in_term(term: Term, base: Str, resolved: Map<Text, Resolved>) -> Int {
-  known = resolved.get(term.name) else return 0
-  known.measure.dimension.power_of(base) * term.power
-}
-
-spec fn power_in_terms(terms: [Term], base: Str, resolved: Map<Text, Resolved>) -> Int {
-  terms.sum(term => power_in_term(term, base, resolved))
-}
-
-// Whether the power of a base unit fits in 64 bits, all the way along a product.
-spec fn terms_fit(terms: [Term], base: Str, resolved: Map<Text, Resolved>) -> Bool {
-  every at, term in terms {
-    fits(power_in_term(term, base, resolved))
-      and fits(power_in_terms(terms[..at], base, resolved) + power_in_term(term, base, resolved))
-  }
-}
-
-spec fn names_scale(name: Str, resolved: Map<Text, Resolved>) -> Bool {
-  resolved.get(name) is some(known) and known.measure.zero is not none
-}
-
-// Whether a number in this unit is a temperature.
-spec fn is_lone_scale(unit: Unit, resolved: Map<Text, Resolved>) -> Bool {
-  not unit.is_delta
-    and unit.terms is [term]
-    and term.power == 1
-    and names_scale(term.name, resolved)
 }
 
 // Whether a calculation may use the unit that has this name.

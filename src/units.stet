@@ -53,11 +53,11 @@ pub fn Units.new(written: [Definition]) -> Units {
   claim has_all_dependents(result.withheld, written)
 
   // No disagreement goes unnoticed: a unit is withheld unless each of its definitions confirms it.
-  claim every definition in written {
+  claim every definition in with_built_ins(written) {
     result.withheld.has(definition.name) or is_confirmed(definition, result.resolved)
   }
 
-  claim every definition in written {
+  claim every definition in with_built_ins(written) {
     result.withheld.has(definition.name) or has_its_kind(definition, result.resolved)
   }
 
@@ -73,7 +73,7 @@ pub fn Units.new(written: [Definition]) -> Units {
     }
   }
 
-  definitions = si_bases.map(name => built_in(name)) + written
+  definitions = with_built_ins(written)
   (resolved, problems) = resolve(definitions)
   withheld = with_dependents(problems.map(problem => problem.definition.name), definitions)
   Units { resolved, problems, withheld }
@@ -113,6 +113,15 @@ fn dependents_of(definitions: [Definition]) -> Map<Text, List<Text>> {
   }
 
   dependents
+}
+
+fn with_built_ins(written: [Definition]) -> List<Definition> {
+  claim every definition in written { result.has(definition) }
+  claim every name in si_bases {
+    any each in result { each.name == name and each.meaning is :base }
+  }
+
+  si_bases.map(name => built_in(name)) + written
 }
 
 fn built_in(name: Str) -> Definition {

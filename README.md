@@ -63,17 +63,45 @@ It exits with 0 if all is well, 1 if anything is withheld, 2 if a file or a line
   so write `(T - exact 0 K)` for the T of the gas law.
 
 ## What's proved, checked and tested
-**Proved,** whatever Python returns:
-- Quantities with different dimensions are never added or subtracted, and none is converted to a
-  unit of another dimension. A product, a quotient or a power has the dimension that its parts give.
+The proofs hold whatever Python returns. They begin with the worksheet as it was read, and end
+before the report is written as text. None of them says that a number is right.
+
+**Proved of the definitions:**
+- No disagreement goes unnoticed. A unit is withheld unless each of its definitions, even a built-in
+  one, was worked out and came to exactly the same size, dimension and zero. Working out a size or a
+  zero is only tested.
+- A unit that isn't withheld has the dimension that its definitions say, and is a temperature scale
+  just if they say so.
+- A disagreement has two chains, which begin at its two definitions and come to different results.
+- The withheld units are just those with a definition at fault, and all that rest on them. Each
+  fault has a cause, but that's only tested for a scale that doesn't rise or a power that's too large.
+- A unit such as `J/(kg*K)` has the dimension that its parts give. It's refused just if a part is
+  unknown or withheld, or a power doesn't fit in 64 bits.
+
+**Proved of every answer,** through all the lines that it rests on:
+- Quantities with different dimensions are never added or subtracted. A product, a quotient or a
+  power has the dimension that its parts give, and the requested unit has the answer's dimension.
 - Two temperatures are never added, and one is never multiplied, divided, negated or subtracted from
   a difference. A temperature is only converted to a scale, and a difference never is.
-- Once a unit's definition is found to be at fault, that unit is withheld, and so is every unit that
-  rests on it. Looking up a withheld unit always fails. Finding the faults is only tested.
+- No unit that goes into it is withheld, and it has a chain for each of them. What's in the chain is
+  only tested.
+
+**Proved of refusals:**
+- A line that keeps the rules in src/kinds.stet is never refused for a dimension, a temperature
+  mix-up, a unit or a name, unless it uses a line that was refused. It can still be refused for a
+  divisor, for being below absolute zero, or for a power that's too large. That a whole line deserves
+  one of those three is only tested.
+- A single product, quotient or power is refused only if it's of a temperature, a power doesn't fit,
+  or the divisor's range includes zero.
 
 **Checked on every conversion:** the answer, converted back, is exactly the starting value. If it
-weren't, the command would stop without printing any answer.
+weren't, the command would stop without printing any answer. It's proved that every answer comes
+from the function that makes this check.
 
-**Only tested:** reading a worksheet, working out a unit's size and dimension and whether it's a
-scale, applying the operations that a formula names, Python's arithmetic, the worst-case ranges, the
-choice of digits, the chains of factors, and the report's text.
+**Only tested:**
+- On drawn worksheets, against a model with fractions of its own: the sizes and zeros of units, each
+  answer's value and both ends of its range, and the printed digits and give or take. The printed
+  chains, of answers and of disagreements, are read back, and have to cite the right lines, multiply
+  out and cancel down to base units.
+- Mostly by examples: reading a worksheet, the lines that an answer lists, the wording of the
+  report, and the exit codes.

@@ -38,6 +38,15 @@ test "no answer is given if any of the input can't be read" with scenarios {
   })
 }
 
+test "a supplier's file whose lines end in CR can still contradict mine" with scenarios {
+  with_tool(() => {
+    write_file("supplier", "# Our foot\runit ft = 0.3 m\r")
+    result = run_command("units supplier -", input: "x = 100.0 ft -> m")
+    expect result.stderr == "worksheet: withheld 1 unit and 1 calculation\n"
+    expect result.stdout.contains("supplier:2: unit ft = 0.3 m\n") and result.exit_code == 1
+  })
+}
+
 fn expect_answers(sheet: Str, answers: Str) {
   with_tool(() => {
     write_file("sheet", sheet)

@@ -31,6 +31,36 @@ test "comments, blank lines, tabs and Windows line ends are passed over" {
     == [Line { place: "f:3", text: "unit ft = 12 in" }]
 }
 
+// Every line break that Unicode has. Editors all show the first three as one, but not the others.
+table Break           | text: Str  | is_plain: Bool {
+  line_feed           | "\n"       | true
+  carriage_return     | "\r"       | true
+  both                | "\r\n"     | true
+  vertical_tab        | "\u{b}"    | false
+  form_feed           | "\u{c}"    | false
+  next_line           | "\u{85}"   | false
+  line_separator      | "\u{2028}" | false
+  paragraph_separator | "\u{2029}" | false
+}
+
+data DrawnLine { has_definition: Bool, has_comment: Bool, ending: Break }
+
+test "no line is ever lost, however the lines end" (lines: List<DrawnLine>) {
+  var text = "", expected = List<Line>()
+  for at, line in lines {
+    code = if line.has_definition { "base b{at}" } else { " " }
+    text.add("{code}{if line.has_comment { " # note" } else { "" }}{line.ending.text}")
+    if line.has_definition { expected.push(Line { place: "f:{at + 1}", text: code }) }
+  }
+
+  if lines.all(line => line.ending.is_plain) {
+    expect parse_text(text).definitions.map(definition => definition.line) == expected
+  } else if complaint(text) == "" {
+    expect parse_text(text).definitions.map(definition => definition.line.text)
+      == expected.map(line => line.text)
+  }
+}
+
 test complaint {
   "unit 3 m"                           => "f:1:6: expected the unit's name"
   "unit a = 0.0e5 m"                   => "f:1:10: a unit can't be zero"

@@ -1,5 +1,6 @@
 // Reads a worksheet, which has one definition or calculation on each line.
 import scan { Scanner }
+import unicode
 import ./expressions
 import ./syntax {
   Calculation, Definition, FixedPoint, Line, Meaning, Number, Ratio, Scale, Unit, Worksheet,
@@ -16,11 +17,17 @@ pub data Unreadable { messages: List<Text> }
 pub fn parse(files: [File]) -> Worksheet {
   var worksheet = Worksheet {}, messages = List<Text>()
   for file in files {
-    for index, raw in file.text.trim_prefix("\u{feff}").lines() {
+    for index, raw in file.text.replace("\r\n", "\n").replace("\r", "\n").lines() {
+      place = "{file.name}:{index + 1}"
+      if unicode.trim(raw).chars.any(char => is_doubtful_break(char)) {
+        messages.push("{place}: this line has a break in it that only some editors show")
+        continue
+      }
+
       code = raw.cut('#').0
       if code.is_blank() { continue }
 
-      line = Line { place: "{file.name}:{index + 1}", text: code.words().list().join(" ") }
+      line = Line { place, text: code.words().list().join(" ") }
       var input = scan.new(code)
       read_line(edit input, line, edit worksheet) catch e {
         messages.push(match e {
@@ -33,6 +40,11 @@ pub fn parse(files: [File]) -> Worksheet {
 
   if not messages.is_empty() { fail Unreadable { messages } }
   worksheet
+}
+
+// What follows one of these could be a new line, or more of the same line or its comment.
+fn is_doubtful_break(char: Char) -> Bool {
+  char is '\u{b}' | '\u{c}' | '\u{85}' | '\u{2028}' | '\u{2029}'
 }
 
 fn read_line(edit input: Scanner, line: Line, edit worksheet: Worksheet) {

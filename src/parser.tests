@@ -61,6 +61,12 @@ test "no line is ever lost, however the lines end" (lines: List<DrawnLine>) {
   }
 }
 
+test "a doubtful break is refused inside a line, and a page break between lines isn't" {
+  expect complaint("# Our foot\u{2028}unit ft = 0.3 m")
+    == "f:1: this line has a break in it that only some editors show"
+  expect complaint("base a\n\u{c}\n\u{c}base b # note\u{2028}\n") == ""
+}
+
 test complaint {
   "unit 3 m"                           => "f:1:6: expected the unit's name"
   "unit a = 0.0e5 m"                   => "f:1:10: a unit can't be zero"

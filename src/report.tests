@@ -54,6 +54,11 @@ test "both chains of a disagreement are shown" {
     """
 }
 
+test "a micrometre is the same unit with the micro sign as with Greek mu" {
+  expect first_line("unit \u{b5}m = 1e-6 m\nunit \u{3bc}m = 0.001 m\nx = 5.0 \u{b5}m -> m")
+    == "Unit \u{3bc}m is withheld: two chains disagree"
+}
+
 test "a chain may disagree with a base unit" {
   expect report_on("unit s = 1/3601 h") == """
     Unit s is withheld: two chains disagree

@@ -1,4 +1,5 @@
 import scan
+import unicode
 import ./arithmetic { Arithmetic, Fraction }
 import ./parser
 import ./syntax { Number }
@@ -57,6 +58,34 @@ test "both chains of a disagreement are shown" {
 test "a micrometre is the same unit with the micro sign as with Greek mu" {
   expect first_line("unit \u{b5}m = 1e-6 m\nunit \u{3bc}m = 0.001 m\nx = 5.0 \u{b5}m -> m")
     == "Unit \u{3bc}m is withheld: two chains disagree"
+}
+
+// The micro sign and mu, and each two letters that Unicode says are the same, such as its two ohms.
+fn twin_letters() -> List<(Text, Text)> {
+  var twins: List<(Text, Text)> = [("\u{b5}", "\u{3bc}")]
+  for code in 0x80..0x2200 {
+    letter = Char.of(u32(code)) else continue
+    twin = unicode.nfc("{letter}")
+    if twin != "{letter}" and twin.chars.all(char => unicode.is_letter(char)) {
+      twins.push(("{letter}", twin))
+    }
+  }
+
+  twins
+}
+
+test "how a letter was typed never matters, wherever a name is written" {
+  (one, other) = each(twin_letters())
+  (a, b) = each(("{one}x", "{other}x"), ("x{other}", "x{one}"))
+  expect first_line("unit {a} = 2 m\nunit {b} = 3 m").ends_with("two chains disagree")
+  expect first_line("base {a}\nunit u = 2 {b}\nx = exact 6 {b} -> u") == "x = 3 u exactly"
+  expect first_line("scale {a}: 0 = 1 K, 1 = 2 K\nscale T: 0 = 1 {a}, 1 = 2 {b}") == ""
+  expect first_line("{a} = 2\nx = {b} -> 1") == "x = 2 exactly"
+  expect first_line("{a} = 2\n{b} = 3").contains("a calculation above it is also named")
+}
+
+test "names that differ in case or in an accent are different units" {
+  expect first_line("unit mA = 0.001 A\nunit MA = 1e6 A\nunit \u{c5} = 1e-10 m") == ""
 }
 
 test "a chain may disagree with a base unit" {

@@ -21,6 +21,8 @@
 - If any line can't be read, there are no answers, since that line might contradict another.
 - A line ends with LF, CR LF or CR. One that has any other line break inside it, such as a vertical
   tab or U+2028, can't be read, even if that's in a comment.
+- Case and accents matter in a name, but not which code a letter was typed with: the micro sign is
+  Greek mu, and the ohm, kelvin and angstrom signs are the letters that they look like.
 - A contradiction withholds the unit that has both definitions and all that rests on it, even if
   that unit is `m`. So a wrong `unit m = 3.28 ft` withholds every length.
 - A definition that can't be checked, because it names an unknown unit or never comes to base units,

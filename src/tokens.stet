@@ -9,11 +9,13 @@ fn starts_name(char: Char) -> Bool { unicode.is_letter(char) or char is '_' | 'Â
 
 pub fn name_is_next(input: Scanner) -> Bool { input.peek() is some(char) and starts_name(char) }
 
-// Returns "" if no name is next.
+// Returns "" if no name is next. Some letters have two codes, such as the ohm sign and omega, or
+// the micro sign and mu. Each gets one of them here, or one unit could be defined twice unnoticed.
 pub fn eat_name(edit input: Scanner) -> Text {
   _ = input.skip_to_token()
   if not name_is_next(input) { return "" }
-  input.eat_chars_while(char => starts_name(char) or char.is_digit())
+  typed = input.eat_chars_while(char => starts_name(char) or char.is_digit())
+  unicode.nfc(typed.replace("\u{b5}", "\u{3bc}"))
 }
 
 // Whether a digit comes straight after `prefix`.

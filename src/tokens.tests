@@ -24,7 +24,7 @@ test terms_and_rest {
   "1/s"         => ("s:-1", "")
   "kg*m/s^2"    => ("kg:1 m:1 s:-2", "")
   "J/(kg*°C)"   => ("J:1 kg:-1 °C:-1", "")
-  "1/(µm/s)^-2" => ("µm:2 s:-2", "")
+  "1/(µm/s)^-2" => ("\u{3bc}m:2 s:-2", "")
   "m/s * time"  => ("m:1 s:-1", " * time")
   "m/2"         => ("m:1", "/2")
 }

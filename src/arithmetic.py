@@ -1,6 +1,7 @@
 """Answers the Arithmetic port of arithmetic.stet with the fractions module."""
 import fractions
 import math
+import numbers
 import sys
 
 import stet
@@ -9,16 +10,32 @@ import stet
 sys.set_int_max_str_digits(0)
 
 
+@numbers.Rational.register
+class LowestTerms:
+    """Fraction copies a Rational's terms, where it would spend time reducing two integers."""
+
+    def __init__(self, numerator, denominator):
+        self.numerator = numerator
+        self.denominator = denominator
+
+
 def from_stet(number):
-    return fractions.Fraction(number.text)
+    numerator, _, denominator = number.hex.partition("/")
+    return fractions.Fraction(LowestTerms(int(numerator, 16), int(denominator or "1", 16)))
 
 
 def to_stet(number):
-    return stet.Fraction(str(number))
+    if number.denominator == 1:
+        return stet.Fraction(f"{number.numerator:x}")
+    return stet.Fraction(f"{number.numerator:x}/{number.denominator:x}")
 
 
 def read_decimal(decimal):
     return to_stet(fractions.Fraction(decimal))
+
+
+def write(number):
+    return str(from_stet(number))
 
 
 def add(left, right):

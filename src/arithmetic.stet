@@ -1,17 +1,22 @@
 // Exact arithmetic, which Python's fractions module does. arithmetic.py answers the port.
 
-// A fraction as Python writes it, such as "3" or "-5/9". It's always in lowest terms, so two of
-// them are equal just when their texts are.
-pub data Fraction { text: Text }
+// A fraction in hexadecimal, such as "3" or "-5/c". It's always in lowest terms, so two of them are
+// equal just when their texts are. Every operation reads and writes its numbers, which in decimal
+// would take time that grows with the square of their length.
+pub data Fraction { hex: Text }
 
-pub fn Fraction.whole(number: Int) -> Fraction { Fraction { text: "{number}" } }
-pub fn Fraction.is_zero(self) -> Bool { @text == "0" }
-pub fn Fraction.is_negative(self) -> Bool { @text.starts_with("-") }
+pub fn Fraction.whole(number: Int) -> Fraction { Fraction { hex: number.hex(1) } }
+pub fn Fraction.is_zero(self) -> Bool { @hex == "0" }
+pub fn Fraction.is_negative(self) -> Bool { @hex.starts_with("-") }
 pub fn Fraction.is_positive(self) -> Bool { not @is_zero() and not @is_negative() }
+
+// In decimal, such as "3" or "-5/12".
+pub fn Fraction.text(self) -> Text { Arithmetic.write(self) }
 
 pub port Arithmetic {
   // Reads a decimal, such as "-12.50" or "1.2e-3".
   read_decimal(decimal: Str) readonly -> Fraction
+  write(number: Fraction) readonly -> Text
 
   add(left: Fraction, right: Fraction) readonly -> Fraction
   subtract(left: Fraction, right: Fraction) readonly -> Fraction

@@ -6,13 +6,13 @@ type Denominator = Int where 1 <= it <= 1000
 fn reduced(numerator: Int, denominator: Int) -> Fraction {
   common = numerator.gcd(denominator) * denominator.sign()
   (top, bottom) = (numerator / common, denominator / common)
-  Fraction { text: if bottom == 1 { "{top}" } else { "{top}/{bottom}" } }
+  Fraction { hex: if bottom == 1 { top.hex(1) } else { "{top.hex(1)}/{bottom.hex(1)}" } }
 }
 
 test "decimals are read exactly" {
-  expect Arithmetic.read_decimal("0.1").text == "1/10"
-  expect Arithmetic.read_decimal("-12.50").text == "-25/2"
-  expect Arithmetic.read_decimal("1.2e-3").text == "3/2500"
+  expect Arithmetic.read_decimal("0.1").text() == "1/10"
+  expect Arithmetic.read_decimal("-12.50").text() == "-25/2"
+  expect Arithmetic.read_decimal("1.2e-3").text() == "3/2500"
   expect Arithmetic.read_decimal("-0.0").is_zero()
 }
 
@@ -32,5 +32,5 @@ test "Python agrees with school arithmetic" (a: i16, b: Denominator, c: i16, d: 
 
 test "a number may have thousands of digits" {
   large = Arithmetic.power(Fraction.whole(10), 5000)
-  expect Arithmetic.add(large, Fraction.whole(1)).text == "1" + "0".repeat(4999) + "1"
+  expect Arithmetic.add(large, Fraction.whole(1)).text() == "1" + "0".repeat(4999) + "1"
 }

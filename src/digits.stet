@@ -7,7 +7,7 @@ const hint_digits = 7        // How much is shown of a decimal that never ends.
 
 // Writes a number in full: as a decimal if that ends, and otherwise as a fraction.
 pub fn exactly(number: Fraction) -> Text {
-  places = Arithmetic.decimal_places(number) else return number.text
+  places = Arithmetic.decimal_places(number) else return number.text()
   rounded(number, -places)
 }
 
@@ -48,7 +48,7 @@ fn in_steps(number: Fraction, place: Int) -> Fraction {
 // 5700 to the nearest hundred is 5.7e3, and a worksheet reads it back with the same precision.
 fn written(steps: Fraction, place: Int) -> Text {
   sign = if steps.is_negative() { "-" } else { "" }
-  digits = steps.text.trim_prefix("-")
+  digits = steps.text().trim_prefix("-")
   if place == 0 { return "{sign}{digits}" }
 
   first_place = place + digits.size - 1

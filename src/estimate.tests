@@ -2,7 +2,7 @@ fn tenths(count: Int) -> Estimate {
   Estimate.measured(Number { text: "{count}e-1", last_place: -1 })
 }
 
-fn Estimate.texts(self) -> List<Text> { [@low.text, @value.text, @high.text] }
+fn Estimate.texts(self) -> List<Text> { [@low.text(), @value.text(), @high.text()] }
 
 fn Estimate.allows(self, truth: Fraction) -> Bool {
   not Arithmetic.is_less(truth, @low) and not Arithmetic.is_less(@high, truth)
@@ -19,7 +19,7 @@ test "a range is no wider than the worst case" {
   expect tenths(20).minus(tenths(10)).texts() == ["9/10", "1", "11/10"]
   expect tenths(20).times(tenths(-10)).texts() == ["-861/400", "-2", "-741/400"]
   expect tenths(20).over(tenths(10)).texts() == ["13/7", "2", "41/19"]
-  expect tenths(20).over(tenths(10)).margin().text == "3/19"
+  expect tenths(20).over(tenths(10)).margin().text() == "3/19"
   expect tenths(0).to_the(2).texts() == ["0", "0", "1/400"]
   expect tenths(0).to_the(0).texts() == ["1", "1", "1"]
 }

@@ -13,8 +13,8 @@ fn exactly(count: Int, measure: Measure) -> Quantity {
 
 test "lengths in different units are added" {
   (foot, inch) = (unit("0.3048", "m"), unit("0.0254", "m"))
-  expect exactly(2, foot).plus(exactly(3, inch)).in_unit(inch).value.text == "27"
-  expect exactly(2, foot).minus(exactly(3, inch)).negated().in_unit(foot).value.text == "-7/4"
+  expect exactly(2, foot).plus(exactly(3, inch)).in_unit(inch).value.text() == "27"
+  expect exactly(2, foot).minus(exactly(3, inch)).negated().in_unit(foot).value.text() == "-7/4"
 }
 
 test "a length and a time are never added, subtracted or converted" {
@@ -28,7 +28,7 @@ test "a length and a time are never added, subtracted or converted" {
 test "products, quotients and powers combine dimensions" {
   (length, time) = (exactly(6, unit("1", "m")), exactly(2, unit("60", "s")))
   expect length.over(time.to_the(2)).dimension.text() == "m/s^2"
-  expect length.over(time).times(time).in_unit(unit("1", "m")).value.text == "6"
+  expect length.over(time).times(time).in_unit(unit("1", "m")).value.text() == "6"
 }
 
 type Factor = Int where it > 0
@@ -63,5 +63,5 @@ test "a conversion that doesn't come back to its starting value gives no answer"
   (length, foot) = (exactly(1, unit("1", "m")), unit("0.3048", "m"))
   sim.allow_panics(1)
   Arithmetic.multiply.answer_next(Arithmetic.read_decimal("3.280839895"))
-  expect tasks.isolated(() => length.in_unit(foot).value.text) fails tasks.StopReport { .. }
+  expect tasks.isolated(() => length.in_unit(foot).value.text()) fails tasks.StopReport { .. }
 }

@@ -225,7 +225,7 @@ fn printed_number(worksheet: Worksheet) -> Number {
 fn worksheet_of(text: Str) -> Worksheet { parser.parse([parser.File { name: "f", text }]) }
 
 fn distance(left: Fraction, right: Fraction) -> Fraction {
-  Fraction { text: Arithmetic.subtract(left, right).text.trim_prefix("-") }
+  Fraction { hex: Arithmetic.subtract(left, right).hex.trim_prefix("-") }
 }
 
 // Holds the printed answer against the unrounded value and its range, however its digits were

@@ -19,7 +19,7 @@ fn last_outcome(text: Str) -> Outcome { outcomes(text).last() else panic("no cal
 
 fn last_value(text: Str) -> Text {
   :answer(found) = last_outcome(text) else return "no answer"
-  found.reading.value.text
+  found.reading.value.text()
 }
 
 test last_value {
@@ -143,7 +143,8 @@ test "both ends of each answer's range are the worst case" (plans: Plans, last: 
   for at, line in model.lines {
     match (rows[at].outcome, line.formula.amount, line.requested) {
       (:answer(Answer { reading, .. }), some(amount), some(unit)) => {
-        ends = [reading.low, reading.high].map(end => unit.in_base_units(Rational.parse(end.text)))
+        ends =
+          [reading.low, reading.high].map(end => unit.in_base_units(Rational.parse(end.text())))
         expect ends == amount.lowest_and_highest()
       }
       (outcome, some(_), _) => expect outcome is :step

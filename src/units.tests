@@ -16,7 +16,7 @@ fn unit(text: Str) -> Unit {
 
 fn Units.in_base_units(self, text: Str) -> Text {
   measure = @measure(unit(text))
-  "{measure.size.text} {measure.dimension.text()}"
+  "{measure.size.text()} {measure.dimension.text()}"
 }
 
 fn withheld_by(text: Str) -> Text { units_of(text).withheld.keys().sorted().join(" ") }
@@ -110,8 +110,8 @@ test "compound units, new dimensions and scales are given just when their defini
 
   for truth in drawn.units.filter(each => not doubtful.has(each.text())) {
     measure = units.measure(unit(truth.text()))
-    expect Rational.parse(measure.size.text) == truth.size
-    expect measure.zero.map(zero => Rational.parse(zero.text)) == truth.zero
+    expect Rational.parse(measure.size.text()) == truth.size
+    expect measure.zero.map(zero => Rational.parse(zero.text())) == truth.zero
   }
 }
 

@@ -60,12 +60,26 @@ pub fn Estimate.minus(self, other: Estimate) -> Estimate {
 }
 
 pub fn Estimate.times(self, other: Estimate) -> Estimate {
+  if not other.low.is_negative() { return @scaled_by(other) }
+  if not @low.is_negative() { return other.scaled_by(self) }
+
   spanning(Arithmetic.multiply(@value, other.value), [
     Arithmetic.multiply(@low, other.low),
     Arithmetic.multiply(@low, other.high),
     Arithmetic.multiply(@high, other.low),
     Arithmetic.multiply(@high, other.high),
   ])
+}
+
+// The signs tell which products are the ends of the range, which saves comparing long numbers.
+fn Estimate.scaled_by(self, factor: Estimate) -> Estimate {
+  require not factor.low.is_negative()
+
+  Estimate {
+    value: Arithmetic.multiply(@value, factor.value),
+    low: Arithmetic.multiply(@low, if @low.is_negative() { factor.high } else { factor.low }),
+    high: Arithmetic.multiply(@high, if @high.is_negative() { factor.low } else { factor.high }),
+  }
 }
 
 // Whether the value isn't zero, and its whole range is on one side of zero.

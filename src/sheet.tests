@@ -47,6 +47,10 @@ test "a calculation that can't be defended is refused" {
   expect last_outcome("d = 2 s\nx = 100 m/d") == :refused(:name(:ambiguous("d", "m/d")))
 }
 
+test "dividing by a written zero withholds that line alone" {
+  expect outcomes("x = 12.5/0.0\ny = 3 m") == [:refused(:divisor(:zero)), :step]
+}
+
 test "a calculation's name is only read as a unit where it couldn't be the calculation" {
   unit = each("(m/s)*d", "(m)/d", "(m/s)^2*(d)", "delta (K/s)*d")
   expect last_outcome("d = 2 s\nx = 5 {unit}") == :refused(:name(:ambiguous("d", unit)))

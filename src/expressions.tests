@@ -49,3 +49,9 @@ test reading_of {
   "exact 2/3^2"         => "put parentheses around what's raised to this power"
   "a *"                 => "expected a number, a name or `(`"
 }
+
+test "spaces around an operator change nothing between plain numbers" {
+  numbers = ["0", "3", "0.0", "2.5", ".5", "0e2", "1e-3", "-0", "-4"]
+  (left, operator, right) = (each(numbers), each("+", "-", "*", "/"), each(numbers))
+  expect reading_of("{left}{operator}{right}") == reading_of("{left} {operator} {right}")
+}

@@ -69,20 +69,23 @@ fn read_operand(edit input: Scanner) -> Expression {
 // A whole number with no unit is a count, and so exact. Any other number is a measurement.
 fn read_literal(edit input: Scanner) -> Literal {
   start = input.offset()
-  var ahead = copy input
   number = tokens.read_number(edit input)
+
+  // 3/4 in would otherwise mean 3 over 4 inches.
+  var ahead = copy input
+  if ahead.eat("/") and tokens.number_is_next(ahead) {
+    _ = tokens.read_number(edit ahead)
+    if tokens.eat_unit(edit ahead) is not none {
+      fail input.error_at(
+        start,
+        "write exact before a fraction of a unit, or put spaces around / to divide",
+      )
+    }
+  }
+
   if tokens.eat_unit(edit input) is some(unit) {
     refuse_power(edit input)
     return Literal { amount: :measured(number), unit }
-  }
-
-  // 3/4 in would otherwise mean 3 over 4 inches.
-  _ = tokens.read_ratio(edit ahead)
-  if tokens.eat_unit(edit ahead) is not none {
-    fail input.error_at(
-      start,
-      "write exact before a fraction of a unit, or put spaces around / to divide",
-    )
   }
 
   is_count = number.text.bytes.all(byte => byte.is_digit())

@@ -215,6 +215,9 @@ test last_reason {
   "unit a = 1\nunit b = a^9000000000\nx = 1 b^9000000000 -> 1" => "a power is too large"
 }
 
+expect last_reason("h = 2 m\nx = 5 delta(K/s)*h")
+  .ends_with("write delta ((K/s)*h) if that's a unit")
+
 // The number that's printed as the answer to a worksheet's only calculation.
 fn printed_number(worksheet: Worksheet) -> Number {
   word = Report.of(worksheet).text.words().get(2) else panic("there's no answer")

@@ -218,6 +218,14 @@ test last_reason {
 expect last_reason("h = 2 m\nx = 5 delta(K/s)*h")
   .ends_with("write delta ((K/s)*h) if that's a unit")
 
+test "the unit that's advised for an ambiguous one is accepted, and is the same unit" {
+  unit = each("", "delta", "delta ", "delta\t ") + each("(K/s)*h", "(K)/h", "(K/s)^2/(s*h)")
+  reason = last_reason("h = 2 m\nx = exact 5 {unit}")
+  advised =
+    reason.cut_text("or write ").1?.strip_suffix(" if that's a unit") else panic("no advice")
+  expect first_line("h = 2 m\nx = exact 5 {advised} -> {unit}").starts_with("x = 5 ")
+}
+
 // The number that's printed as the answer to a worksheet's only calculation.
 fn printed_number(worksheet: Worksheet) -> Number {
   word = Report.of(worksheet).text.words().get(2) else panic("there's no answer")

@@ -95,18 +95,15 @@ pub fn eat_unit(edit input: Scanner) -> Unit? {
 
 // A unit has no spaces in it, except after delta. That's how `2 m/s * time` shows where it ends.
 pub fn read_unit(edit input: Scanner) -> Unit {
-  _ = input.skip_to_token()
-  start = input.offset()
   var ahead = copy input
   is_delta = eat_name(edit ahead) == "delta"
-  if is_delta {
-    input = ahead
-    _ = input.skip_to_token()
-  }
+  if is_delta { input = ahead }
 
+  _ = input.skip_to_token()
+  start = input.offset()
   ahead = copy input
   terms = read_terms(edit input)
-  text = input.text_since(start).words().list().join(" ")
+  text = (if is_delta { "delta " } else { "" }) + input.text_since(start)
   Unit { text, terms, is_delta, leading_terms: read_group(edit ahead, 1).size }
 }
 

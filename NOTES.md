@@ -4,7 +4,20 @@
 - **May an answer fall outside a lopsided range?** The give or take is the longer side of the range,
   so rounding can still cross the shorter side when the measurements are very coarse.
   `(1 ft)^3 -> m^3` is 0.028, give or take 0.068, and is answered as `0.0 m^3`, though it can't be
-  under 0.0035. One more digit would break rule 5, so it stays.
+  under 0.0035. One more digit would break rule 5, so it stays. The alternatives are to print both
+  ends of the range, or to withhold such an answer.
+- **May rounding cross absolute zero?** `0.0 K -> degC` is answered as `-273.2 degC`, which is
+  withheld if it's typed back in. The alternative is to round up there.
+- **May a calculation have a unit's name?** It may, and straight after a number the name is always
+  the unit. So below `h = 2.0 s`, `2 h` and `2 (h)` are two hours. And `gal = 4.54609 L`, with `unit`
+  forgotten, is a calculation, so it contradicts nothing and `1 gal` keeps its old size. Neither
+  gets a warning. Refusing such names would catch both, but also `m = 3 kg` and `h = 2 m`.
+- **Should names that only look alike be one unit?** `°C` with a Cyrillic С, and `ºC` with the
+  ordinal sign, are other units than `°C`, so their definitions are never compared with its own.
+  The alternative is to refuse a worksheet that has two such names.
+- **Should a number have a largest size?** It has none, so a slip such as `1e999999999` runs until
+  it's interrupted, with no answers. A limit would withhold just that line, but also a real one
+  such as `0.9999990^87600`, which has half a million digits and takes a minute and a half.
 
 ## Rules that must always hold
 1. If I convert to another unit and back, I get exactly what I started with, before rounding.
@@ -30,7 +43,8 @@
 - A unit's factor is above zero, and a scale's readings rise with the temperature.
 - `unit R = 5/9 K` is withheld, because it doesn't say whether it's a scale or `5/9 delta K`.
 - A temperature below absolute zero is withheld, whether it's measured or a line's result.
-- A division is withheld if the divisor's range includes zero.
+- A division is withheld if the divisor's range includes zero. But a fraction over zero, in a
+  definition or after `exact`, can't be read.
 - A name that's given to a second calculation is withheld from that line on.
 - A line that can't be shown in its requested unit can still be used by later lines.
 - `100 m/d` and `5 (m/s)*d` are withheld if a calculation above is named d. Write `100 m / d` or
@@ -39,4 +53,4 @@
 - Each use of a measurement has its own worst case, so `x - x` isn't exactly zero.
 - A tie is rounded to the even digit. An exact answer isn't rounded, and may be a fraction.
 - An answer's working lists lines only as far back as earlier answers, but has all of its factors.
-- A power has to fit in 64 bits, and a line can be nested 1,000 deep.
+- A power has to fit in 64 bits, and parentheses and minus signs can be nested 999 deep.

@@ -49,8 +49,9 @@ It exits with 0 if all is well, 1 if anything is withheld, 2 if a file or a line
 - **A unit has no spaces in it,** as in `J/(kg*K)`. So `2 m/s * time` is a speed times `time`.
 - **A whole number with no unit is exact.** Any other, even `0.5`, is a measurement unless `exact`
   comes before it. Every digit counts: `1200 m` has four, and `1.2e3 m` has two.
-- **Numbers have no largest size.** An absurd one, such as `1e999999999`, keeps the command running
-  until it's interrupted.
+- **Numbers have no largest size.** One with half a million digits, such as `0.9999990^87600`, takes
+  over a minute. An absurd one, such as `1e999999999`, keeps the command running until it's
+  interrupted.
 - **Digits** come from the worst case, and not from counting significant figures. The worst case of
   every measurement is carried through, as the give or take, and an answer is written down to the
   finest digit that this couldn't move by 5 or more. That goes by the give or take before it's rounded
@@ -69,7 +70,7 @@ before the report is written as text. None of them says that a number is right.
 **Proved of the definitions:**
 - No disagreement goes unnoticed. A unit is withheld unless each of its definitions, even a built-in
   one, was worked out and came to exactly the same size, dimension and zero. Working out a size or a
-  zero is only tested.
+  zero is only tested. So are finding every line of a file, and telling which names are the same.
 - A unit that isn't withheld has the dimension that its definitions say, and is a temperature scale
   just if they say so.
 - A disagreement has two chains, which begin at its two definitions and come to different results.
@@ -103,5 +104,7 @@ from the function that makes this check.
   answer's value and both ends of its range, and the printed digits and give or take. The printed
   chains, of answers and of disagreements, are read back, and have to cite the right lines, multiply
   out and cancel down to base units.
+- No line is lost, whichever line breaks a file has, and a letter with two codes, such as µ or Ω,
+  makes the same name with either.
 - Mostly by examples: reading a worksheet, the lines that an answer lists, the wording of the
-  report, and the exit codes.
+  report, the exit codes, and the time that long worksheets and long numbers take.

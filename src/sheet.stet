@@ -44,6 +44,11 @@ pub fn evaluate(calculations: [Calculation], units: Units) -> List<Row> {
 
   claim every at, row in result { is_backed(row.outcome, calculations, at, units) }
 
+  // No line gets a number from a calculation that its reader could take for a unit.
+  claim every at, row in result {
+    if uses_false_unit(calculations[at].expression, calculations, at, units) { row.outcome is :refused(_) }
+  }
+
   // Every answer has been through the check that it converts back.
   claim every row in result { is_converted(row.outcome) }
 

@@ -1,9 +1,9 @@
 // The words that the claims in sheet.stet are written in. None of this is built.
 part of sheet
 
-// Whether a line's formula makes sense, and so does giving it in the unit that it asks for.
+// Whether a line's name and formula make sense, and so does giving it in the unit that it asks for.
 spec fn is_sound(calculation: Calculation, above: [Calculation], units: Units) -> Bool {
-  every base: Text {
+  not kinds.passes_for_unit(calculation, above, units) and every base: Text {
     kinds.of_line(calculation, kinds.after(above, units, base), units, base) is some(found)
       and if calculation.requested is some(unit) { kinds.of_unit(unit, units, base) == found }
   }
@@ -43,6 +43,13 @@ spec fn is_backed(outcome: Outcome, calculations: [Calculation], at: Int, units:
     if unit == answer.unit or rests_on(calculations, at, unit) {
       units.offers_all_of(unit) and any chain in answer.working.chains { chain.unit == unit.text }
     }
+  }
+}
+
+// Whether a formula names one of the first `count` lines that could be taken for a unit.
+spec fn uses_false_unit(formula: Expression, calculations: [Calculation], count: Int, units: Units) -> Bool {
+  any at, calculation in calculations {
+    at < count and formula.has_name(calculation.name) and kinds.passes_for_unit(calculation, calculations[..at], units)
   }
 }
 

@@ -8,10 +8,6 @@
   ends of the range, or to withhold such an answer.
 - **May rounding cross absolute zero?** `0.0 K -> degC` is answered as `-273.2 degC`, which is
   withheld if it's typed back in. The alternative is to round up there.
-- **May a calculation have a unit's name?** It may, and straight after a number the name is always
-  the unit. So below `h = 2.0 s`, `2 h` and `2 (h)` are two hours. And `gal = 4.54609 L`, with `unit`
-  forgotten, is a calculation, so it contradicts nothing and `1 gal` keeps its old size. Neither
-  gets a warning. Refusing such names would catch both, but also `m = 3 kg` and `h = 2 m`.
 - **Should names that only look alike be one unit?** `°C` with a Cyrillic С, and `ºC` with the
   ordinal sign, are other units than `°C`, so their definitions are never compared with its own.
   The alternative is to refuse a worksheet that has two such names.
@@ -29,6 +25,8 @@
 6. The factors that are shown multiply out to the conversion that was used.
 7. Rounding never moves an answer by more than its give or take.
 8. A measurement asked for in its own unit comes back with just the digits that I wrote.
+9. A calculation never has both the name and the dimension of a unit that I can use, without my
+   being told.
 
 ## Other rules
 - If any line can't be read, there are no answers, since that line might contradict another.
@@ -46,9 +44,11 @@
 - A division is withheld if the divisor's range includes zero. But a fraction over zero, in a
   definition or after `exact`, can't be read.
 - A name that's given to a second calculation is withheld from that line on.
+- A calculation with a unit's name and dimension keeps any other reason that its name or formula
+  gives for withholding it, but this one comes before any about its requested unit.
 - A line that can't be shown in its requested unit can still be used by later lines.
-- `100 m/d` and `5 (m/s)*d` are withheld if a calculation above is named d. Write `100 m / d` or
-  `100 (m/d)`.
+- `100 m/d` and `5 (m/s)*d` are withheld if a calculation above is named d, even one that's
+  withheld. Write `100 m / d` or `100 (m/d)`. Straight after a number, a name is always the unit.
 - `3/4 in`, `2 m ^ 2` and `exact 2/3^2` can't be read, since each could mean two things.
 - Each use of a measurement has its own worst case, so `x - x` isn't exactly zero.
 - A tie is rounded to the even digit. An exact answer isn't rounded, and may be a fraction.

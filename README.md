@@ -46,6 +46,10 @@ It exits with 0 if all is well, 1 if anything is withheld, 2 if a file or a line
 - **Definitions** may come in any order, and a unit may have several if they agree exactly.
 - **Calculations** use the names above them, with `+ - * /`, whole powers and parentheses. Ask for a
   plain number with `-> 1`.
+- **A calculation can't have both the name and the dimension of a unit.** So `gal = 4.54609 L`, with
+  `unit` forgotten, is withheld, as are the lines that use it, and the unit keeps its size. This goes
+  for scales and base units too, and a temperature has the same dimension as a difference. The name
+  is free if its unit is withheld, or has another dimension, as in `m = 3 kg`.
 - **A unit has no spaces in it,** as in `J/(kg*K)`. So `2 m/s * time` is a speed times `time`.
 - **A whole number with no unit is exact.** Any other, even `0.5`, is a measurement unless `exact`
   comes before it. Every digit counts: `1200 m` has four, and `1.2e3 m` has two.
@@ -88,6 +92,8 @@ before the report is written as text. None of them says that a number is right.
   only tested.
 
 **Proved of refusals:**
+- A calculation that has both the name and the dimension of a usable unit is refused, and so is a
+  line that names it. Which reason is given is only tested.
 - A line that keeps the rules in src/kinds.stet is never refused for a dimension, a temperature
   mix-up, a unit or a name, unless it uses a line that was refused. It can still be refused for a
   divisor, for being below absolute zero, or for a power that's too large. That a whole line deserves

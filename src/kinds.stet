@@ -1,7 +1,7 @@
 // The rules for names, dimensions and temperatures, stated on a worksheet's syntax and with no
 // numbers. Only claims use them: sheet.stet is proved to follow them.
 import ./dimension { fits }
-import ./syntax { Calculation, Expression, Operator, Term, Unit }
+import ./syntax { Calculation, Expression, Operator, Unit }
 import ./units { Units }
 
 // What sort of quantity something is, as far as one base unit goes. A formula makes sense if it has
@@ -85,11 +85,9 @@ pub spec fn of_line(calculation: Calculation, above: Kinds, units: Units, base: 
 // Whether a line has both the name and the dimension of a unit that can be used, so that a reader
 // could take either for the other. No line may, even if its formula makes sense.
 pub spec fn passes_for_unit(calculation: Calculation, above: [Calculation], units: Units) -> Bool {
-  namesake = Unit { text: calculation.name, terms: [Term { name: calculation.name, power: 1 }] }
-  every base: Text {
-    of_line(calculation, after(above, units, base), units, base) is some(line)
-      and of_unit(namesake, units, base) is some(unit)
-      and line.power == unit.power
+  units.offers(calculation.name) and every base: Text {
+    of_line(calculation, after(above, units, base), units, base) is some(found)
+      and found.power == units.power_in_named(calculation.name, base)
   }
 }
 

@@ -122,6 +122,8 @@ fn explained(refusal: Refusal) -> Text {
     :name(:unknown(name)) => "no calculation above it is named {name}"
     :name(:withheld(name)) => "it uses {name}, which is withheld"
     :name(:repeated(name)) => "a calculation above it is also named {name}"
+    :name(:passes_for_unit) =>
+      "a unit has this name and dimension; rename it, or write unit before it if it's a definition"
     :name(:ambiguous(name, unit)) =>
       "{name} is a calculation, so put spaces around it, or write {enclosed(unit)} if that's a unit"
     :unit(:unknown(name)) => "no unit is named {name}"

@@ -13,6 +13,7 @@ pub type BadName =
   | unknown(Text)
   | withheld(Text)
   | repeated(Text)
+  | passes_for_unit  // The calculation has both the name and the dimension of a unit.
   | ambiguous(name: Text, unit: Text)  // A calculation's name is written as part of a unit.
 
 pub type Refusal =
@@ -46,7 +47,9 @@ pub fn evaluate(calculations: [Calculation], units: Units) -> List<Row> {
 
   // No line gets a number from a calculation that its reader could take for a unit.
   claim every at, row in result {
-    if uses_false_unit(calculations[at].expression, calculations, at, units) { row.outcome is :refused(_) }
+    if uses_false_unit(calculations[at].expression, calculations, at, units) {
+      row.outcome is :refused(_)
+    }
   }
 
   // Every answer has been through the check that it converts back.
@@ -70,6 +73,18 @@ pub fn evaluate(calculations: [Calculation], units: Units) -> List<Row> {
     }
 
     invariant every done, row in rows { is_backed(row.outcome, calculations, done, units) }
+    invariant every done in 0..at {
+      if kinds.passes_for_unit(calculations[done], calculations[..done], units) {
+        values.get(calculations[done].name) is some(:withheld)
+      }
+    }
+
+    invariant every done, row in rows {
+      if uses_false_unit(calculations[done].expression, calculations, done, units) {
+        row.outcome is :refused(_)
+      }
+    }
+
     invariant every row in rows { is_converted(row.outcome) }
 
     var value = Value.withheld
@@ -77,6 +92,7 @@ pub fn evaluate(calculations: [Calculation], units: Units) -> List<Row> {
       if values.has(calculation.name) { fail BadName.repeated(calculation.name) }
       quantity =
         physical(value_of(calculation.expression, values, units, proof_only(calculations[..at])))
+      if units.has_unit(calculation.name, quantity.dimension) { fail BadName.passes_for_unit }
 
       // Later lines can use the quantity even if it can't be shown in the requested unit.
       value = :known(quantity)

@@ -30,7 +30,9 @@ test last_value {
   "v = 2.0 ft/s\nt = 1.5 d\nx = v * t -> ft"         => "259200"
   "side = 3 ft\nx = side^2 + exact 1/2 ft^2 -> ft^2" => "19/2"
   "d = 2 s\nx = 100 (m/d) -> m/d"                    => "100"
-  "d = 2 s\nx = 100 m / d -> m/s"                    => "50"
+  "d = 2 kg\nx = 100 (m/d) -> m/d"                   => "100"
+  "d = 2 kg\nx = 100 m / d -> m/kg"                  => "50"
+  "d = 2 s\nx = 100 m / d -> m/s"                    => "no answer"
   "x = 3 ft -> bad\ny = x -> ft"                     => "3"
 }
 
@@ -53,12 +55,13 @@ test "dividing by a written zero withholds that line alone" {
 
 test "a calculation's name is only read as a unit where it couldn't be the calculation" {
   unit = each("(m/s)*d", "(m)/d", "(m/s)^2*(d)", "delta (K/s)*d")
-  expect last_outcome("d = 2 s\nx = 5 {unit}") == :refused(:name(:ambiguous("d", unit)))
+  expect last_outcome("{each("d = 2 kg", "d = 2 s")}\nx = 5 {unit}")
+    == :refused(:name(:ambiguous("d", unit)))
 }
 
 test "parentheses keep a calculation's name in the unit" {
   unit = each("d", "1/d", "(m/d)^2", "(m/d)*s", "((m/s)*d)", "delta (K/d)")
-  expect last_outcome("d = 2 s\nx = 5 {unit}") == :step
+  expect last_outcome("{each("d = 2 kg", "d = 2 s")}\nx = 5 {unit}") == :step
 }
 
 test "a refusal withholds the lines that use it, and no others" {

@@ -47,9 +47,16 @@ spec fn is_backed(outcome: Outcome, calculations: [Calculation], at: Int, units:
 }
 
 // Whether a formula names one of the first `count` lines that could be taken for a unit.
-spec fn uses_false_unit(formula: Expression, calculations: [Calculation], count: Int, units: Units) -> Bool {
+spec fn uses_false_unit(
+  formula: Expression,
+  calculations: [Calculation],
+  count: Int,
+  units: Units,
+) -> Bool {
   any at, calculation in calculations {
-    at < count and formula.has_name(calculation.name) and kinds.passes_for_unit(calculation, calculations[..at], units)
+    at < count
+      and formula.has_name(calculation.name)
+      and kinds.passes_for_unit(calculation, calculations[..at], units)
   }
 }
 

@@ -385,11 +385,26 @@ pub spec fn Units.power_in(self, unit: Unit, base: Str) -> Int {
   power_in_terms(unit.terms, base, @resolved)
 }
 
+pub spec fn Units.power_in_named(self, name: Str, base: Str) -> Int {
+  power_in_term(Term { name, power: 1 }, base, @resolved)
+}
+
 pub spec fn Units.has_room_for(self, unit: Unit, base: Str) -> Bool {
   terms_fit(unit.terms, base, @resolved)
 }
 
 pub spec fn Units.is_scale(self, unit: Unit) -> Bool { is_lone_scale(unit, @resolved) }
+
+// Whether a calculation may use a unit that has this name and dimension.
+pub fn Units.has_unit(self, name: Str, dimension: Dimension) -> Bool {
+  claim result
+    == (@offers(name)
+      and every base: Text { dimension.power_of(base) == @power_in_named(name, base) })
+
+  not @withheld.has(name)
+    and @resolved.get(name) is some(unit)
+    and unit.measure.dimension == dimension
+}
 
 // This is the only way for a calculation to get a unit's measure.
 pub fn Units.measure(self, unit: Unit) -> Measure {

@@ -361,3 +361,56 @@ test "a withheld unit's name is free, and a bad formula or name keeps its reason
       """,
   )
 }
+
+test "a cubic foot that's rounded to zero comes with its range" with scenarios {
+  sheet = """
+    unit ft = 0.3048 m
+    x = (1 ft)^3 -> m^3
+    left = exact 100 m^3 - x -> m^3
+    fine = (1.0 ft)^3 -> m^3
+    """
+  expect_answers(sheet, """
+    x = 0.0 m^3
+      before rounding: 0.028316846592 m^3, give or take 0.068 m^3
+      rounded outside its range: the truth is between 0.003 and 0.096 m^3
+      sheet:2: x = (1 ft)^3 -> m^3
+      1 ft = 0.3048 m
+        * 0.3048  sheet:1: unit ft = 0.3048 m
+
+    left = 100.0 m^3
+      before rounding: 99.971683153408 m^3, give or take 0.068 m^3
+      rounded outside its range: the truth is between 99.904 and 99.997 m^3
+      sheet:2: x = (1 ft)^3 -> m^3
+      sheet:3: left = exact 100 m^3 - x -> m^3
+      1 ft = 0.3048 m
+        * 0.3048  sheet:1: unit ft = 0.3048 m
+
+    fine = 0.028 m^3
+      before rounding: 0.028316846592 m^3, give or take 0.0045 m^3
+      sheet:4: fine = (1.0 ft)^3 -> m^3
+      1 ft = 0.3048 m
+        * 0.3048  sheet:1: unit ft = 0.3048 m
+
+    """)
+}
+
+test "a range is written as answers are, and an answer on its end needs none" with scenarios {
+  sheet = """
+    scale degC: 0 = 273.15 K, 100 = 373.15 K
+    x = 3 * (1e1)^3 -> 1
+    cold = 0.0 K -> degC
+    """
+  expect_answers(sheet, """
+    x = 0e4
+      before rounding: 3000, give or take 7.2e3
+      rounded outside its range: the truth is between 3e2 and 1.02e4
+      sheet:2: x = 3 * (1e1)^3 -> 1
+
+    cold = -273.2 degC
+      before rounding: -273.15 degC, give or take 0.050 degC
+      sheet:3: cold = 0.0 K -> degC
+      1 delta degC = 1 delta K, and 0 degC = 273.15 K
+        * 1  sheet:1: scale degC: 0 = 273.15 K, 100 = 373.15 K
+
+    """)
+}

@@ -4,6 +4,8 @@ import ./printed_chains { chains_in, halves, report_blocks }
 import ./rational { Rational, last_place, ten_to_the }
 import ./world { TrueUnit, World }
 
+const range_note = "  rounded outside its range: the truth is between "
+
 test "each printed answer has the model's value, give or take, digits and chains" (
   plans: Plans,
   last: Plan,
@@ -24,6 +26,23 @@ test "each printed answer has the model's value, give or take, digits and chains
   }
 }
 
+// Few drawn answers are outside their ranges. These ranges are lopsided either way, so the answers
+// fall below them, above them, inside them and on their ends.
+test "a coarse answer comes with its range just if it's outside it" {
+  (reading, exponent) = each((0, 2), (1, 2), (1, 3), (1, -2), (-1, 3), (2, 5))
+  (offset, place) = each((0, 0), (0, -9), (0, 4), (100, -2), (-7, -1))
+  for count in -12..=12 {
+    powers = [0, -1, 1].map(slip => Rational(2 * reading + slip, 2).to_the(exponent))
+    amounts = powers.map(
+      power => Rational(offset).plus(Rational(count).times(ten_to_the(place)).times(power))
+    )
+    sheet = "x = exact {offset} m + exact {count}e{place} m * ({reading}e0)^{exponent} -> m"
+    block = report_blocks(World { units: [] }, sheet)[0]
+    amount = Amount { value: amounts[0], truth: amounts[1], corners: amounts }
+    expect_numbers(halves(block, " = ").1, amount, world.base_unit("m"))
+  }
+}
+
 // Returns the number in a text such as "215/9 degC (about 23.88889)".
 fn number_before(suffix: Str, text: Str) -> Text {
   number = text.cut(' ').0
@@ -34,10 +53,12 @@ fn number_before(suffix: Str, text: Str) -> Text {
 fn expect_numbers(text: Str, amount: Amount, unit: TrueUnit) {
   lines = text.lines()
   value = unit.reading_of(amount.value)
-  slips = amount.lowest_and_highest().map(end => unit.reading_of(end).distance(value))
+  ends = amount.lowest_and_highest().map(end => unit.reading_of(end))
+  slips = ends.map(end => end.distance(value))
   margin = if slips[0].is_less(slips[1]) { slips[1] } else { slips[0] }
   if margin.sign() == 0 {
     expect Rational.parse(number_before("{unit.suffix()} exactly", lines[0])) == value
+    expect not text.contains(range_note)
     return
   }
 
@@ -61,6 +82,23 @@ fn expect_numbers(text: Str, amount: Amount, unit: TrueUnit) {
   truth = unit.reading_of(amount.truth)
   expect not most.is_less(truth.distance(value))
   expect truth.distance(rounded).is_less(digit.times(Rational(11, 2)))
+
+  if not rounded.is_less(ends[0]) and not ends[1].is_less(rounded) {
+    expect not text.contains(range_note)
+    return
+  }
+
+  // An answer that can't be true is followed by the range, rounded outward to the same place as the
+  // give or take.
+  expect lines[2].starts_with(range_note)
+  (lower, rest) = halves(halves(lines[2], range_note).1, " and ")
+  upper = number_before(unit.suffix(), rest)
+  expect last_place(lower) == last_place(stated) and last_place(upper) == last_place(stated)
+
+  (low, high) = (Rational.parse(lower), Rational.parse(upper))
+  expect not ends[0].is_less(low) and ends[0].is_less(low.plus(step))
+  expect not high.is_less(ends[1]) and high.minus(step).is_less(ends[1])
+  expect not truth.is_less(low) and not high.is_less(truth)
 }
 
 fn expect_chains(block: Str, used: [TrueUnit], drawn: World) {

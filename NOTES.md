@@ -1,11 +1,6 @@
 # Notes
 
 ## Open questions
-- **May an answer fall outside a lopsided range?** The give or take is the longer side of the range,
-  so rounding can still cross the shorter side when the measurements are very coarse.
-  `(1 ft)^3 -> m^3` is 0.028, give or take 0.068, and is answered as `0.0 m^3`, though it can't be
-  under 0.0035. One more digit would break rule 5, so it stays. The alternatives are to print both
-  ends of the range, or to withhold such an answer.
 - **May rounding cross absolute zero?** `0.0 K -> degC` is answered as `-273.2 degC`, which is
   withheld if it's typed back in. The alternative is to round up there.
 - **Should names that only look alike be one unit?** `°C` with a Cyrillic С, and `ºC` with the
@@ -27,6 +22,8 @@
 8. A measurement asked for in its own unit comes back with just the digits that I wrote.
 9. A calculation never has both the name and the dimension of a unit that I can use, without my
    being told.
+10. If a printed answer is one that my measurements rule out, I'm shown two figures that the truth
+    lies between.
 
 ## Other rules
 - If any line can't be read, there are no answers, since that line might contradict another.

@@ -63,6 +63,10 @@ It exits with 0 if all is well, 1 if anything is withheld, 2 if a file or a line
 - **The last digit can be out by just under 5.5:** less than 5 from the measurements, and at most a
   half from rounding. So `23.9 degC` is less than 0.55 degC from the truth. Rounding never moves an
   answer by more than its give or take.
+- **An answer that's rounded outside its range** has a line after "before rounding" that says so.
+  `(1 ft)^3 -> m^3` is `0.0 m^3`, with `the truth is between 0.003 and 0.096 m^3`. Those are the ends
+  of the worst case, rounded outward to the last place of the give or take. An answer on an end is
+  inside, and the line doesn't change the exit code.
 - **Temperatures.** `20 degC` and `300 K` are temperatures, and `5 delta degC` is a difference. In a
   larger unit, such as `degC/min`, a scale stands for its degree. Only differences can be multiplied,
   so write `(T - exact 0 K)` for the T of the gas law.
@@ -107,9 +111,10 @@ from the function that makes this check.
 
 **Only tested:**
 - On drawn worksheets, against a model with fractions of its own: the sizes and zeros of units, each
-  answer's value and both ends of its range, and the printed digits and give or take. The printed
-  chains, of answers and of disagreements, are read back, and have to cite the right lines, multiply
-  out and cancel down to base units.
+  answer's value and both ends of its range, the printed digits and give or take, and the two
+  figures for an answer that's outside its range. The printed chains, of answers and of
+  disagreements, are read back, and have to cite the right lines, multiply out and cancel down to
+  base units.
 - No line is lost, whichever line breaks a file has, and a letter with two codes, such as µ or Ω,
   makes the same name with either.
 - Mostly by examples: reading a worksheet, the lines that an answer lists, the wording of the

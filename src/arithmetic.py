@@ -70,6 +70,10 @@ def round_up(number):
     return to_stet(math.ceil(from_stet(number)))
 
 
+def round_down(number):
+    return to_stet(math.floor(from_stet(number)))
+
+
 def first_place(number):
     size = abs(from_stet(number))
     place = len(str(size.numerator)) - len(str(size.denominator))

@@ -33,6 +33,7 @@ pub port Arithmetic {
   // The nearest whole number. A tie goes to the even one.
   round_to_nearest(number: Fraction) readonly -> Fraction
   round_up(number: Fraction) readonly -> Fraction
+  round_down(number: Fraction) readonly -> Fraction
 
   // The power of ten of the number's first digit: -2 for 0.05.
   first_place(number: Fraction) readonly -> Int

@@ -32,9 +32,22 @@ pub fn justified(estimate: Estimate) -> Text {
 pub fn margin(size: Fraction) -> Text {
   require size.is_positive()
 
-  place = Arithmetic.first_place(size) - 1
+  place = margin_place(size)
   written(Arithmetic.round_up(in_steps(size, place)), place)
 }
+
+// Writes both ends of a range to the same place as its margin, rounded outward so that the truth is
+// still between them.
+pub fn ends(estimate: Estimate) -> (Text, Text) {
+  require not estimate.is_exact()
+
+  place = margin_place(estimate.margin())
+  low = Arithmetic.round_down(in_steps(estimate.low, place))
+  high = Arithmetic.round_up(in_steps(estimate.high, place))
+  (written(low, place), written(high, place))
+}
+
+fn margin_place(size: Fraction) -> Int { Arithmetic.first_place(size) - 1 }
 
 fn rounded(number: Fraction, place: Int) -> Text {
   written(Arithmetic.round_to_nearest(in_steps(number, place)), place)

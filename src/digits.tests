@@ -62,6 +62,27 @@ test "a margin is rounded up" {
   expect margin(ratio(161, 1)) == "1.7e2"
 }
 
+fn cubed_ends(reading: Str, numerator: Int, denominator: Int) -> (Text, Text) {
+  ends(
+    Estimate.measured(number(reading))
+      .to_the(3)
+      .times(Estimate.exact(ratio(numerator, denominator)))
+  )
+}
+
+// In the last two, rounding up gives the margin a third digit: 0.100.
+test cubed_ends {
+  "1", 1, 1      => ("0.1", "3.4")
+  "1", -1, 1     => ("-3.4", "-0.1")
+  "1", 8, 1      => ("1", "27")
+  "1e1", 3, 1    => ("3e2", "1.02e4")
+  "1e-3", 1, 1   => ("1e-10", "3.4e-9")
+  "1", 1, 2      => ("0.0", "1.7")
+  "1", -1, 2     => ("-1.7", "0.0")
+  "1", 42, 1000  => ("0.005", "0.142")
+  "1", -42, 1000 => ("-0.142", "-0.005")
+}
+
 type Positive = Int where 1 <= it <= 1_000_000
 
 test "the last digit is out by less than 5.5, and one more could be moved by 5" (

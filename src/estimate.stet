@@ -25,6 +25,11 @@ pub fn Estimate.measured(number: Number) -> Estimate {
 
 pub fn Estimate.is_exact(self) -> Bool { @low == @high }
 
+// The ends of the range are inside it.
+pub fn Estimate.rules_out(self, number: Fraction) -> Bool {
+  Arithmetic.is_less(number, @low) or Arithmetic.is_less(@high, number)
+}
+
 // The furthest that the truth could be from the value.
 pub fn Estimate.margin(self) -> Fraction {
   below = Arithmetic.subtract(@value, @low)

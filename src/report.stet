@@ -1,4 +1,5 @@
 // Writes out a worksheet's answers, and the reason for each thing that's withheld.
+import ./arithmetic { Arithmetic }
 import ./digits
 import ./dimension { Dimension }
 import ./sheet { Answer, Refusal, Row }
@@ -68,7 +69,14 @@ fn headline(answer: Answer) -> Text {
 
   unrounded = digits.exactly_with_hint(reading.value, unit)
   margin = digits.margin(reading.margin())
-  "{digits.justified(reading)}{unit}\n  before rounding: {unrounded}, give or take {margin}{unit}"
+  rounded = digits.justified(reading)
+  lines = "{rounded}{unit}\n  before rounding: {unrounded}, give or take {margin}{unit}"
+
+  // The margin is the longer side of the range, so rounding can still cross the shorter side.
+  if not reading.rules_out(Arithmetic.read_decimal(rounded)) { return lines }
+
+  (low, high) = digits.ends(reading)
+  "{lines}\n  rounded outside its range: the truth is between {low} and {high}{unit}"
 }
 
 // What follows a number. A plain number has no unit to show.

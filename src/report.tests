@@ -1,6 +1,6 @@
 import scan
 import unicode
-import ./arithmetic { Arithmetic, Fraction }
+import ./arithmetic { Fraction }
 import ./parser
 import ./syntax { Number }
 import ./tokens

@@ -115,6 +115,8 @@ from the function that makes this check.
   figures for an answer that's outside its range. The printed chains, of answers and of
   disagreements, are read back, and have to cite the right lines, multiply out and cancel down to
   base units.
+- Both ends of a product's range, for every way that two values and their ranges can lie about zero,
+  against the products of all the whole numbers in them.
 - No line is lost, whichever line breaks a file has, and a letter with two codes, such as µ or Ω,
   makes the same name with either.
 - Mostly by examples: reading a worksheet, the lines that an answer lists, the wording of the

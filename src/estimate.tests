@@ -29,6 +29,39 @@ test "nothing is divided by what might be zero" {
   expect tenths(1).over(tenths(11).minus(tenths(10))) fails BadDivisor.may_be_zero
 }
 
+// Every range from -3 to 3, with every value in it, as (low, value, high). Three numbers on each
+// side of zero allow all of their signs and ties, and let either side of a range be the longer.
+fn small_ranges() -> List<(Int, Int, Int)> {
+  var ranges = List<(Int, Int, Int)>()
+  for low in -3..=3 {
+    for value in low..=3 {
+      for high in value..=3 { ranges.push((low, value, high)) }
+    }
+  }
+
+  ranges
+}
+
+fn whole_estimate(low: Int, value: Int, high: Int) -> Estimate {
+  Estimate { value: Fraction.whole(value), low: Fraction.whole(low), high: Fraction.whole(high) }
+}
+
+test "both ends of a product are the worst case, however its parts lie about zero" {
+  (a_low, a, a_high) = each(small_ranges())
+  for (b_low, b, b_high) in small_ranges() {
+    var low = a * b, high = a * b
+    for x in a_low..=a_high {
+      for y in b_low..=b_high {
+        low = min(low, x * y)
+        high = max(high, x * y)
+      }
+    }
+
+    expect whole_estimate(a_low, a, a_high).times(whole_estimate(b_low, b, b_high))
+      == whole_estimate(low, a * b, high)
+  }
+}
+
 type Reading = Int where -12 <= it <= 12  // In tenths.
 type Slip = Int where -5 <= it <= 5       // In hundredths.
 type Exponent = Int where -3 <= it <= 4

@@ -414,3 +414,19 @@ test "a range is written as answers are, and an answer on its end needs none" wi
 
     """)
 }
+
+test "a product's range is whole when a negative value may be positive" with scenarios {
+  sheet = """
+    gap = 1.0 m - 1.01 m
+    moment = gap * 2 kg
+    x = (moment + exact 1 kg*m)^2 -> kg^2*m^2
+    """
+  expect_answers(sheet, """
+    x = 1.0 kg^2*m^2
+      before rounding: 0.9604 kg^2*m^2, give or take 0.28 kg^2*m^2
+      sheet:1: gap = 1.0 m - 1.01 m
+      sheet:2: moment = gap * 2 kg
+      sheet:3: x = (moment + exact 1 kg*m)^2 -> kg^2*m^2
+
+    """)
+}

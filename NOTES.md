@@ -1,14 +1,11 @@
 # Notes
 
 ## Open questions
-- **May rounding cross absolute zero?** `0.0 K -> degC` is answered as `-273.2 degC`, which is
-  withheld if it's typed back in. The alternative is to round up there.
-- **Should names that only look alike be one unit?** `°C` with a Cyrillic С, and `ºC` with the
-  ordinal sign, are other units than `°C`, so their definitions are never compared with its own.
-  The alternative is to refuse a worksheet that has two such names.
-- **Should a number have a largest size?** It has none, so a slip such as `1e999999999` runs until
-  it's interrupted, with no answers. A limit would withhold just that line, but also a real one
-  such as `0.9999990^87600`, which has half a million digits and takes a minute and a half.
+- **Does rule 10 go by the range, when a measurement is used twice?** It does, and each use has its
+  own worst case, so the range can be wider than the measurements allow. Below `x = 1 m`,
+  `x - x + exact 0.4 m -> m` is `0 m`, give or take 1.0. It can only be 0.4, but 0 is inside that
+  range, so there's no extra line. The alternative is to follow each measurement through every
+  formula, which would change the digits of such answers too.
 
 ## Rules that must always hold
 1. If I convert to another unit and back, I get exactly what I started with, before rounding.

@@ -53,9 +53,6 @@ It exits with 0 if all is well, 1 if anything is withheld, 2 if a file or a line
 - **A unit has no spaces in it,** as in `J/(kg*K)`. So `2 m/s * time` is a speed times `time`.
 - **A whole number with no unit is exact.** Any other, even `0.5`, is a measurement unless `exact`
   comes before it. Every digit counts: `1200 m` has four, and `1.2e3 m` has two.
-- **Numbers have no largest size.** One with half a million digits, such as `0.9999990^87600`, takes
-  over a minute. An absurd one, such as `1e999999999`, keeps the command running until it's
-  interrupted.
 - **Digits** come from the worst case, and not from counting significant figures. The worst case of
   every measurement is carried through, as the give or take, and an answer is written down to the
   finest digit that this couldn't move by 5 or more. That goes by the give or take before it's rounded
@@ -70,6 +67,14 @@ It exits with 0 if all is well, 1 if anything is withheld, 2 if a file or a line
 - **Temperatures.** `20 degC` and `300 K` are temperatures, and `5 delta degC` is a difference. In a
   larger unit, such as `degC/min`, a scale stands for its degree. Only differences can be multiplied,
   so write `(T - exact 0 K)` for the T of the gas law.
+
+## Limits
+- **Rounding may cross absolute zero,** so `0.0 K -> degC` is `-273.2 degC`.
+- **Names that only look alike are separate units,** such as `°C` and the same with a Cyrillic С.
+  Their definitions are never compared.
+- **Numbers have no largest size.** One with half a million digits, such as `0.9999990^87600`, takes
+  over a minute. An absurd one, such as `1e999999999`, keeps the command running until it's
+  interrupted.
 
 ## What's proved, checked and tested
 The proofs hold whatever Python returns. They begin with the worksheet as it was read, and end
@@ -97,7 +102,7 @@ before the report is written as text. None of them says that a number is right.
 
 **Proved of refusals:**
 - A calculation that has both the name and the dimension of a usable unit is refused, and so is a
-  line that names it. Which reason is given is only tested.
+  line whose formula uses that calculation. Which reason is given is only tested.
 - A line that keeps the rules in src/kinds.stet is never refused for a dimension, a temperature
   mix-up, a unit or a name, unless it uses a line that was refused. It can still be refused for a
   divisor, for being below absolute zero, or for a power that's too large. That a whole line deserves

@@ -1,5 +1,5 @@
-// An exact value, and the range that it could really be in, given the digits of the measurements
-// that went into it.
+// An exact value, and the range that it could really be in, given the digits and the tolerances of
+// the measurements that went into it.
 import ./arithmetic { Arithmetic, Fraction }
 import ./syntax { Number }
 
@@ -22,6 +22,9 @@ pub fn Estimate.measured(number: Number) -> Estimate {
   margin = Arithmetic.read_decimal("0.5e{number.last_place}")
   Estimate { value, low: Arithmetic.subtract(value, margin), high: Arithmetic.add(value, margin) }
 }
+
+// Zero, with a range on one side of it. Adding this to a figure gives it one side of a tolerance.
+pub fn Estimate.reaching(end: Fraction) -> Estimate { spanning(Fraction.whole(0), [end]) }
 
 pub fn Estimate.is_exact(self) -> Bool { @low == @high }
 

@@ -2,8 +2,23 @@
 import scan { Scanner }
 import ./syntax { Amount, Expression, Literal, Operator, Ratio, Unit }
 import ./tokens
+import ./tolerances
 
-pub fn read_sum(edit input: Scanner) -> Expression {
+// Reads a whole formula, or all that's in a pair of parentheses.
+pub fn read_formula(edit input: Scanner) -> Expression {
+  if not tolerances.figure_is_next(input) { return read_sum(edit input) }
+
+  figure = tolerances.read_figure(edit input)
+  tolerances.refuse_next(edit input)
+  if input.skip_to_token() is some('+' | '-' | '*' | '/' | '^')
+      and not input.rest.starts_with("->") {
+    fail input.error("put parentheses around a figure and its tolerance to use it in a formula")
+  }
+
+  figure
+}
+
+fn read_sum(edit input: Scanner) -> Expression {
   first = read_product(edit input)
   var steps = List<(Operator, Expression)>()
   while input.skip_to_token() is some('+' | '-') and not input.rest.starts_with("->") {
@@ -22,6 +37,7 @@ fn read_product(edit input: Scanner) -> Expression {
     steps.push((operator, read_signed(edit input)))
   }
 
+  tolerances.refuse_next(edit input)
   if steps.is_empty() { first } else { :series(first, steps) }
 }
 
@@ -49,7 +65,7 @@ fn read_signed(edit input: Scanner) -> Expression {
 
 fn read_operand(edit input: Scanner) -> Expression {
   if input.eat_token("(") {
-    inner = read_sum(edit input)
+    inner = read_formula(edit input)
     input.expect_token(")")
     return inner
   }

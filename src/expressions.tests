@@ -1,4 +1,5 @@
 import scan
+import ./syntax { Deviation }
 
 // Writes an expression with all of its parentheses, and a ~ before each measured number.
 fn spelled_out(expression: Expression) -> Text {
@@ -7,6 +8,8 @@ fn spelled_out(expression: Expression) -> Text {
       :measured(number) => "~{number.text}[{literal.unit.text}]"
       :exact(ratio) => "{ratio.numerator.text}/{ratio.denominator.text}[{literal.unit.text}]"
     }
+    :toleranced(figure, above, below) =>
+      "({spelled_out(:literal(figure))} {side(above)} {side(below)})"
     :name(name) => name
     :negated(inner) => "-({spelled_out(inner)})"
     :power(base, exponent) => "({spelled_out(base)})^{exponent}"
@@ -17,9 +20,13 @@ fn spelled_out(expression: Expression) -> Text {
   }
 }
 
+fn side(deviation: Deviation) -> Text {
+  spelled_out(:literal(Literal { amount: :exact(deviation.reach), unit: deviation.unit }))
+}
+
 fn reading_of(text: Str) -> Text {
   var input = scan.new(text)
-  spelled_out(read_sum(edit input)) catch e {
+  spelled_out(read_formula(edit input)) catch e {
     match e {
       scan.ParseError(error) => error.message
       TooDeep(_) => "too deep"
@@ -53,5 +60,50 @@ test reading_of {
 test "spaces around an operator change nothing between plain numbers" {
   numbers = ["0", "3", "0.0", "2.5", ".5", "0e2", "1e-3", "-0", "-4"]
   (left, operator, right) = (each(numbers), each("+", "-", "*", "/"), each(numbers))
-  expect reading_of("{left}{operator}{right}") == reading_of("{left} {operator} {right}")
+  spaced = if operator == "+" and right.starts_with("-") {
+    "{left} +- {right[1..]}"  // With no space inside it, +- is a tolerance.
+  } else {
+    "{left} {operator} {right}"
+  }
+
+  expect reading_of("{left}{operator}{right}") == reading_of(spaced)
 }
+
+test "a tolerance is read with any of its marks, and with or without spaces" {
+  mark = each("", " ", "\t") + each("+-", "+/-", "±") + each("", " ")
+  expect reading_of("1.000 in{mark}0.1 mm") == "(1.000/1[in] 0.1/1[mm] -0.1/1[mm])"
+  expect reading_of("-3/4 in{mark}1/64") == "(-3/4[in] 1/64[in] -1/64[in])"
+  expect reading_of("25{mark}.02 mm") == reading_of("25 mm +- .02")
+  expect reading_of("2 * (5{mark}1)^2") == "(2/1[1] multiply ((5/1[1] 1/1[1] -1/1[1]))^2)"
+}
+
+test "a tolerance can't be read anywhere but after a lone figure" {
+  before = each(
+    "a",
+    "2 * 5 m",
+    "1 m + 5 m",
+    "(5 m)",
+    "5^2",
+    "--5",
+    "1 / 2",
+    "exact 5 m",
+    "5 m +- 1",
+    "(5 +- 1)",
+  )
+  formula = "{before} {each("+-", "+/-", "±")} 1 m"
+  expect reading_of(each(formula, "2 * ({formula})"))
+    == "a figure with its tolerance must be a whole formula, or alone in parentheses"
+}
+
+test "nothing more can follow a tolerance without parentheses" {
+  expect reading_of("5 m +- 1 {each("+", "-", "*", "/", "^")} 2")
+    == "put parentheses around a figure and its tolerance to use it in a formula"
+}
+
+test "a tolerance is a number that isn't negative" {
+  expect reading_of("5 m +- -1") == "a tolerance can't be negative"
+  expect reading_of("5 m +- a") == "expected a number"
+  expect reading_of(each("1/0 m +- 1", "5 m +- 1/0")) == "a fraction can't be over zero"
+}
+
+expect reading_of("a + -b") == "(a add -(b))"

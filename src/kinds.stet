@@ -1,7 +1,7 @@
 // The rules for names, dimensions and temperatures, stated on a worksheet's syntax and with no
 // numbers. Only claims use them: sheet.stet is proved to follow them.
 import ./dimension { fits }
-import ./syntax { Calculation, Expression, Operator, Unit }
+import ./syntax { Calculation, Deviation, Expression, Operator, Unit }
 import ./units { Units }
 
 // What sort of quantity something is, as far as one base unit goes. A formula makes sense if it has
@@ -40,10 +40,12 @@ pub spec fn of_operation(left: Kind, operator: Operator, right: Kind) -> Kind? {
 
 pub spec fn of_formula(formula: Expression, above: Kinds, units: Units, base: Str) -> Kind? {
   match formula {
-    :literal(literal) => if is_ambiguous(literal.unit, above) {
-      none
+    :literal(literal) => of_written_unit(literal.unit, above, units, base)
+    :toleranced(figure, upper, lower) => if suits(upper, figure.unit, above, units, base)
+        and suits(lower, figure.unit, above, units, base) {
+      of_written_unit(figure.unit, above, units, base)
     } else {
-      of_unit(literal.unit, units, base)
+      none
     }
     :name(name) => try above.get(name)
     :negated(inner) => of_product(Kind { power: 0 }, try of_formula(inner, above, units, base), 1)
@@ -68,6 +70,16 @@ pub spec fn of_steps(
   (operator, operand) = steps[count - 1]
   left = try of_steps(first, steps, count - 1, above, units, base)
   of_operation(left, operator, try of_formula(operand, above, units, base))
+}
+
+spec fn of_written_unit(unit: Unit, above: Kinds, units: Units, base: Str) -> Kind? {
+  if is_ambiguous(unit, above) { none } else { of_unit(unit, units, base) }
+}
+
+// Whether a figure in this unit may have this side of a tolerance.
+spec fn suits(deviation: Deviation, figure: Unit, above: Kinds, units: Units, base: Str) -> Bool {
+  of_written_unit(deviation.unit, above, units, base) is some(own)
+    and own.power == units.power_in(figure, base)
 }
 
 spec fn is_ambiguous(unit: Unit, above: Kinds) -> Bool {

@@ -430,3 +430,12 @@ test "a product's range is whole when a negative value may be positive" with sce
 
     """)
 }
+
+test "a tolerance in the middle of a formula can't be read" with scenarios {
+  with_tool(() => {
+    write_file("sheet", "ok = 5 m +- 1 m -> m\nx = 2 * 5 m +- 1 m -> m\n")
+    stderr =
+      "sheet:2:13: a figure with its tolerance must be a whole formula, or alone in parentheses\n"
+    expect run_command("sheet") == CommandResult { exit_code: 2, stderr }
+  })
+}

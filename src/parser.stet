@@ -63,7 +63,7 @@ fn read_line(edit input: Scanner, line: Line, edit worksheet: Worksheet) {
 fn read_calculation(edit input: Scanner, name: Str, line: Line) -> Calculation {
   if name == "exact" { fail input.error_at(0, "a calculation can't be named exact") }
 
-  expression = expressions.read_sum(edit input)
+  expression = expressions.read_formula(edit input)
   requested = if input.eat_token("->") { some(tokens.read_unit(edit input)) } else { none }
   Calculation { name, expression, requested, line }
 }

@@ -5,8 +5,8 @@ import ./dimension { PowerTooLarge }
 import ./estimate { BadDivisor, Estimate }
 import ./kinds { Kind }
 import ./quantity { Mismatch, Quantity }
-import ./syntax { Calculation, Expression, Literal, Operator, Unit }
-import ./units { Unavailable, Units }
+import ./syntax { Calculation, Deviation, Expression, Literal, Operator, Unit }
+import ./units { Measure, Unavailable, Units }
 import ./working { Trail, Working }
 
 pub type BadName =
@@ -147,6 +147,9 @@ fn value_of(
 
   match expression {
     :literal(literal) => value_of_literal(literal, values, units)
+    :toleranced(literal, upper, lower) => value_of_literal(literal, values, units)
+      .plus(leeway(upper, values, units))
+      .plus(leeway(lower, values, units))
     :name(name) => match values.get(name) {
       some(:known(quantity)) => quantity
       some(:withheld) => fail BadName.withheld(name)
@@ -198,22 +201,32 @@ fn apply(left: Quantity, operator: Operator, right: Quantity) -> Quantity {
   }
 }
 
-fn value_of_literal(literal: Literal, values: Values, units: Units) -> Quantity {
+// The measure of a unit that's written in a formula.
+fn measure_of(unit: Unit, values: Values, units: Units) -> Measure {
   // If d is both a calculation and a day, `100 m/d` could mean either.
-  unit = literal.unit
   for at, term in unit.terms {
     if at > 0 and at >= unit.leading_terms and values.has(term.name) {
       fail BadName.ambiguous(term.name, unit.text)
     }
   }
 
-  measure = units.measure(unit)
+  units.measure(unit)
+}
+
+fn value_of_literal(literal: Literal, values: Values, units: Units) -> Quantity {
+  measure = measure_of(literal.unit, values, units)
   reading = match literal.amount {
     :measured(number) => Estimate.measured(number)
     :exact(ratio) => Estimate.exact(ratio.value())
   }
 
   physical(Quantity.of(reading, measure))
+}
+
+// What one side of a tolerance adds to its figure. A scale there stands for its degree.
+fn leeway(deviation: Deviation, values: Values, units: Units) -> Quantity {
+  degree = Measure { ..measure_of(deviation.unit, values, units), zero: none }
+  Quantity.of(Estimate.reaching(deviation.reach.value()), degree)
 }
 
 fn physical(take quantity: Quantity) -> Quantity {

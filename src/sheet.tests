@@ -160,3 +160,33 @@ test "both ends of each answer's range are the worst case" (plans: Plans, last: 
     }
   }
 }
+
+fn last_range(text: Str) -> Text {
+  :answer(Answer { reading, .. }) = last_outcome(text) else return "no answer"
+  "{reading.low.text()} {reading.value.text()} {reading.high.text()}"
+}
+
+test last_range {
+  "x = 1.000 m +- 0.005 m -> m"      => "199/200 1 201/200"
+  "x = 1 m +- 0.005 -> m"            => "199/200 1 201/200"
+  "x = 3 m +- 1 ft -> m"             => "3369/1250 3 4131/1250"
+  "x = -3 +- 1/3 ft -> ft"           => "-10/3 -3 -8/3"
+  "x = 25 m +- 0 -> m"               => "25 25 25"
+  "x = 2 * (5 +- 1) - (3 +- 2) -> 1" => "3 7 11"
+  "x = 1 K +- 2 -> K"                => "-1 1 3"
+}
+
+test "a scale in a tolerance stands for its degree" {
+  (unit, tolerance) = (each("F", "delta F"), each("9", "9 F", "9 delta F", "5 K", "5 delta K"))
+  expect last_range("scale F: -459.67 = 0 K, 32 = 273.15 K\nx = 68 {unit} +- {tolerance} -> {unit}")
+    == "59 68 77"
+}
+
+test "a figure and its tolerance are refused as a sum would be" {
+  expect last_outcome("x = 5 m +- {each("0", "1")} kg") == last_outcome("x = 5 m + 1 kg")
+  expect last_outcome("x = 5 m +- 0 bad") == :refused(:unit(:withheld("bad")))
+  expect last_outcome("x = 5 m +- 1 yd") == :refused(:unit(:unknown("yd")))
+  expect last_outcome("d = 2 kg\nx = 5 m/s +- 1 m/d") == :refused(:name(:ambiguous("d", "m/d")))
+  expect last_outcome("x = -1 K +- 2") == :refused(:below_absolute_zero)
+  expect last_outcome("x = 1 / (2 s +- 2)") == :refused(:divisor(:may_be_zero))
+}

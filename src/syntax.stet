@@ -23,6 +23,8 @@ pub fn Ratio.value(self) -> Fraction {
   )
 }
 
+pub fn Ratio.negated(self) -> Ratio { Ratio { ..self, numerator: @numerator.negated() } }
+
 pub data Term { name: Text, power: Int }
 
 // A product of powers of named units, such as J/(kg*K). It may have the word delta before it.
@@ -61,10 +63,14 @@ pub type Amount = measured(Number) | exact(Ratio)
 // A number and its unit, such as 12.5 L/min.
 pub data Literal { amount: Amount, unit: Unit }
 
+// One side of a tolerance. Its reach is negative if it's the side below the figure.
+pub data Deviation { reach: Ratio, unit: Unit }
+
 pub type Operator = add | subtract | multiply | divide
 
 pub type Expression =
   | literal(Literal)
+  | toleranced(figure: Literal, above: Deviation, below: Deviation)  // The figure is exact.
   | name(Text)
   | negated(Expression)
   | power(Expression, Int)
@@ -74,6 +80,8 @@ pub type Expression =
 pub spec fn Expression.has_unit(self, unit: Unit) -> Bool {
   match self {
     :literal(literal) => literal.unit == unit
+    :toleranced(figure, above, below) =>
+      figure.unit == unit or above.unit == unit or below.unit == unit
     :name(_) => false
     :negated(inner) | :power(inner, _) => inner.has_unit(unit)
     :series(first, steps) => first.has_unit(unit) or any step in steps { step.1.has_unit(unit) }
@@ -82,7 +90,7 @@ pub spec fn Expression.has_unit(self, unit: Unit) -> Bool {
 
 pub spec fn Expression.has_name(self, name: Str) -> Bool {
   match self {
-    :literal(_) => false
+    :literal(_) | :toleranced(_, _, _) => false
     :name(written) => written == name
     :negated(inner) | :power(inner, _) => inner.has_name(name)
     :series(first, steps) => first.has_name(name) or any step in steps { step.1.has_name(name) }

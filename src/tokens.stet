@@ -64,6 +64,10 @@ pub fn is_zero(number: Number) -> Bool {
   number.text.lower_ascii().cut('e').0.bytes.all(byte => byte is '0' | '.' | '-')
 }
 
+pub fn denominator_is_next(input: Scanner) -> Bool {
+  digit_follows(input, "/") or digit_follows(input, "/.")
+}
+
 // Reads a decimal or a fraction, which may be negative.
 pub fn read_ratio(edit input: Scanner) -> Ratio {
   numerator = if input.eat_token("-") {
@@ -72,7 +76,7 @@ pub fn read_ratio(edit input: Scanner) -> Ratio {
     read_number(edit input)
   }
 
-  if not digit_follows(input, "/") and not digit_follows(input, "/.") { return Ratio { numerator } }
+  if not denominator_is_next(input) { return Ratio { numerator } }
 
   input.expect_token("/")
   start = input.offset()

@@ -87,6 +87,11 @@ fn Trail.gather(self, expression: Expression, edit entry: Entry) {
 
   match expression {
     :literal(literal) => entry.units[literal.unit.text] = literal.unit
+    :toleranced(figure, above, below) => {
+      entry.units[figure.unit.text] = figure.unit
+      entry.units[above.unit.text] = above.unit
+      entry.units[below.unit.text] = below.unit
+    }
     :name(name) => {
       entry.inputs.push(name)
       for text, unit in @entries[name].units { entry.units[text] = unit }

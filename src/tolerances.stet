@@ -1,0 +1,56 @@
+// Reads a figure with its tolerance, such as 25 mm +- 0.02.
+import scan { Scanner }
+import ./syntax { Deviation, Expression, Literal, Ratio, Unit }
+import ./tokens
+
+const marks: List<Text> = ["+-", "+/-", "±"]
+
+fn is_next(edit input: Scanner) -> Bool {
+  _ = input.skip_to_token()
+  marks.any(mark => input.rest.starts_with(mark))
+}
+
+// Where a tolerance can't be, +- mustn't be taken for adding a negative number.
+pub fn refuse_next(edit input: Scanner) {
+  if is_next(edit input) {
+    fail input.error("a figure with its tolerance must be a whole formula, or alone in parentheses")
+  }
+}
+
+// This doesn't read the figure as a fraction, since 1/0 with no tolerance is a division.
+pub fn figure_is_next(input: Scanner) -> Bool {
+  var ahead = copy input
+  _ = ahead.eat_token("-")
+  _ = ahead.skip_to_token()
+  if not tokens.number_is_next(ahead) { return false }
+
+  _ = tokens.read_number(edit ahead)
+  if tokens.denominator_is_next(ahead) and ahead.eat("/") { _ = tokens.read_number(edit ahead) }
+  _ = tokens.eat_unit(edit ahead)
+  is_next(edit ahead)
+}
+
+// One side of a tolerance, as it was written.
+data Side { size: Ratio, unit: Unit? }
+
+pub fn read_figure(edit input: Scanner) -> Expression {
+  ratio = tokens.read_ratio(edit input)
+  own_unit = tokens.eat_unit(edit input)
+  _ = marks.any(mark => input.eat_token(mark))
+  side = read_side(edit input)
+
+  // 25 +- 0.02 mm means 25 mm +- 0.02.
+  unit = own_unit else side.unit else Unit.plain_number()
+  :toleranced(
+    Literal { amount: :exact(ratio), unit },
+    Deviation { reach: side.size, unit: side.unit else unit },
+    Deviation { reach: side.size.negated(), unit: side.unit else unit },
+  )
+}
+
+fn read_side(edit input: Scanner) -> Side {
+  if input.skip_to_token() == '-' { fail input.error("a tolerance can't be negative") }
+
+  size = tokens.read_ratio(edit input)
+  Side { size, unit: tokens.eat_unit(edit input) }
+}

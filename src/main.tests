@@ -439,3 +439,59 @@ test "a tolerance in the middle of a formula can't be read" with scenarios {
     expect run_command("sheet") == CommandResult { exit_code: 2, stderr }
   })
 }
+
+test "a tolerance replaces the half digit, and the answer shows its ends" with scenarios {
+  sheet = """
+    unit mm = 0.001 m
+    unit in = 25.4 mm
+    a = 1.000 in +- 0.005 in -> mm
+    b = 25 ± 0.02 mm -> mm
+    c = 3/4 in +/- 1/64 -> mm
+    d = 1 in +- 0.1 mm -> m
+    e = 25 mm +- 0 -> mm
+    """
+  expect_answers(sheet, """
+    a = 25.4 mm
+      before rounding: 25.4 mm, give or take 0.13 mm
+      the truth is between 25.27 and 25.53 mm
+      sheet:3: a = 1.000 in +- 0.005 in -> mm
+      1 in = 0.0254 m
+        * 25.4   sheet:2: unit in = 25.4 mm
+        * 0.001  sheet:1: unit mm = 0.001 m
+      1 mm = 0.001 m
+        * 0.001  sheet:1: unit mm = 0.001 m
+
+    b = 25.00 mm
+      before rounding: 25 mm, give or take 0.020 mm
+      the truth is between 24.980 and 25.020 mm
+      sheet:4: b = 25 ± 0.02 mm -> mm
+      1 mm = 0.001 m
+        * 0.001  sheet:1: unit mm = 0.001 m
+
+    c = 19.0 mm
+      before rounding: 19.05 mm, give or take 0.40 mm
+      the truth is between 18.65 and 19.45 mm
+      sheet:5: c = 3/4 in +/- 1/64 -> mm
+      1 in = 0.0254 m
+        * 25.4   sheet:2: unit in = 25.4 mm
+        * 0.001  sheet:1: unit mm = 0.001 m
+      1 mm = 0.001 m
+        * 0.001  sheet:1: unit mm = 0.001 m
+
+    d = 0.0254 m
+      before rounding: 0.0254 m, give or take 0.00010 m
+      the truth is between 0.02530 and 0.02550 m
+      sheet:6: d = 1 in +- 0.1 mm -> m
+      1 in = 0.0254 m
+        * 25.4   sheet:2: unit in = 25.4 mm
+        * 0.001  sheet:1: unit mm = 0.001 m
+      1 mm = 0.001 m
+        * 0.001  sheet:1: unit mm = 0.001 m
+
+    e = 25 mm exactly
+      sheet:7: e = 25 mm +- 0 -> mm
+      1 mm = 0.001 m
+        * 0.001  sheet:1: unit mm = 0.001 m
+
+    """)
+}

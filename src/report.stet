@@ -73,10 +73,12 @@ fn headline(answer: Answer) -> Text {
   lines = "{rounded}{unit}\n  before rounding: {unrounded}, give or take {margin}{unit}"
 
   // The margin is the longer side of the range, so rounding can still cross the shorter side.
-  if not reading.rules_out(Arithmetic.read_decimal(rounded)) { return lines }
+  is_outside = reading.rules_out(Arithmetic.read_decimal(rounded))
+  if not is_outside and not answer.working.has_tolerance { return lines }
 
   (low, high) = digits.ends(reading)
-  "{lines}\n  rounded outside its range: the truth is between {low} and {high}{unit}"
+  warning = if is_outside { "rounded outside its range: " } else { "" }
+  "{lines}\n  {warning}the truth is between {low} and {high}{unit}"
 }
 
 // What follows a number. A plain number has no unit to show.

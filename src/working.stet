@@ -3,13 +3,14 @@ import graph
 import ./syntax { Calculation, Expression, Line, Unit }
 import ./units { Chain, Unavailable, Units }
 
-pub data Working { lines: List<Line>, chains: List<Chain> }
+pub data Working { lines: List<Line>, chains: List<Chain>, has_tolerance: Bool }
 
 type Entry {
   line: Line,
   position: Size,
   inputs: List<Text> = [],         // The calculations that it names.
   units: Map<Text, Unit> = Map(),  // Its own, and those of all that it rests on, by their text.
+  has_tolerance: Bool = false,     // It has one, or rests on a line that does.
   is_shown: Bool = false,
 }
   claim every text, unit in @units { unit.text == text }
@@ -91,10 +92,12 @@ fn Trail.gather(self, expression: Expression, edit entry: Entry) {
       entry.units[figure.unit.text] = figure.unit
       entry.units[above.unit.text] = above.unit
       entry.units[below.unit.text] = below.unit
+      entry.has_tolerance = true
     }
     :name(name) => {
       entry.inputs.push(name)
       for text, unit in @entries[name].units { entry.units[text] = unit }
+      if @entries[name].has_tolerance { entry.has_tolerance = true }
     }
     :negated(inner) | :power(inner, _) => @gather(inner, edit entry)
     :series(first, steps) => {
@@ -141,5 +144,5 @@ pub fn Trail.show(edit self, name: Str, requested: Unit, catalog: Units) -> Work
     graph.reachable(start, each => if @entries[each].is_shown { [] } else { @entries[each].inputs })
   lines = names.keys().sorted_by(each => @entries[each].position).map(each => @entries[each].line)
   @entries[name].is_shown = true
-  Working { lines, chains }
+  Working { lines, chains, has_tolerance: @entries[name].has_tolerance }
 }

@@ -107,3 +107,20 @@ test "a tolerance is a number that isn't negative" {
 }
 
 expect reading_of("a + -b") == "(a add -(b))"
+
+test "brackets give the tolerance above, and then the one below" {
+  expect reading_of("25 mm [+0.021, -0]") == "(25/1[mm] 0.021/1[mm] -0/1[mm])"
+  expect reading_of("25mm[+1/64in,-.1]") == "(25/1[mm] 1/64[in] -.1/1[mm])"
+  expect reading_of("25 [+{each("2 mm, -1 mm", "2 mm, -1", "2, -1 mm")}]")
+    == reading_of("25 mm [+2, -1]")
+}
+
+test "brackets that could be misread are refused" {
+  expect reading_of(each("25 mm [-1, +2]", "25 mm [2, -1]")) == "expected `+`"
+  expect reading_of(each("25 mm [+2, +1]", "25 mm [+2, 0]")) == "expected `-`"
+  expect reading_of(each("25 mm [+-2, -1]", "25 mm [+2, --1]")) == "a tolerance can't be negative"
+  expect reading_of("25 mm [+2, -1") == "expected `]`"
+  expect reading_of("25 [+2 mm, -1 in]")
+    == "write the figure's unit before tolerances in different units"
+  expect reading_of("2 * 25 mm [+2, -1]") == reading_of("2 * 25 mm +- 2")
+}

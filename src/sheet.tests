@@ -190,3 +190,9 @@ test "a figure and its tolerance are refused as a sum would be" {
   expect last_outcome("x = -1 K +- 2") == :refused(:below_absolute_zero)
   expect last_outcome("x = 1 / (2 s +- 2)") == :refused(:divisor(:may_be_zero))
 }
+
+test "each side in brackets has its own size and unit" {
+  expect last_range("x = -3 m [+2, -0] -> m") == "-3 -3 -1"
+  expect last_range("x = 3 ft [+0.6096 m, -1] -> ft") == "2 3 5"
+  expect last_outcome("x = 5 m [+{each("1 kg, -1", "1, -1 kg")}]") == last_outcome("x = 5 m + 1 kg")
+}

@@ -1,4 +1,4 @@
-// Reads a figure with its tolerance, such as 25 mm +- 0.02.
+// Reads a figure with its tolerance, such as 25 mm +- 0.02 or 25 mm [+0.021, -0].
 import scan { Scanner }
 import ./syntax { Deviation, Expression, Literal, Ratio, Unit }
 import ./tokens
@@ -7,7 +7,7 @@ const marks: List<Text> = ["+-", "+/-", "±"]
 
 fn is_next(edit input: Scanner) -> Bool {
   _ = input.skip_to_token()
-  marks.any(mark => input.rest.starts_with(mark))
+  input.rest.starts_with("[") or marks.any(mark => input.rest.starts_with(mark))
 }
 
 // Where a tolerance can't be, +- mustn't be taken for adding a negative number.
@@ -36,16 +36,36 @@ data Side { size: Ratio, unit: Unit? }
 pub fn read_figure(edit input: Scanner) -> Expression {
   ratio = tokens.read_ratio(edit input)
   own_unit = tokens.eat_unit(edit input)
-  _ = marks.any(mark => input.eat_token(mark))
-  side = read_side(edit input)
+  start = input.offset()
+  (above, below) = read_sides(edit input)
+  if own_unit is none and above.unit is some(one) and below.unit is some(other) and one != other {
+    fail input.error_at(start, "write the figure's unit before tolerances in different units")
+  }
 
   // 25 +- 0.02 mm means 25 mm +- 0.02.
-  unit = own_unit else side.unit else Unit.plain_number()
+  unit = own_unit else above.unit else below.unit else Unit.plain_number()
   :toleranced(
     Literal { amount: :exact(ratio), unit },
-    Deviation { reach: side.size, unit: side.unit else unit },
-    Deviation { reach: side.size.negated(), unit: side.unit else unit },
+    Deviation { reach: above.size, unit: above.unit else unit },
+    Deviation { reach: below.size.negated(), unit: below.unit else unit },
   )
+}
+
+// Reads "+- 0.02" or "[+0.021, -0]", and returns the side above and the side below.
+fn read_sides(edit input: Scanner) -> (Side, Side) {
+  if marks.any(mark => input.eat_token(mark)) {
+    side = read_side(edit input)
+    return (side, side)
+  }
+
+  input.expect_token("[")
+  input.expect_token("+")
+  above = read_side(edit input)
+  input.expect_token(",")
+  input.expect_token("-")
+  below = read_side(edit input)
+  input.expect_token("]")
+  (above, below)
 }
 
 fn read_side(edit input: Scanner) -> Side {

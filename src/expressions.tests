@@ -21,7 +21,10 @@ fn spelled_out(expression: Expression) -> Text {
 }
 
 fn side(deviation: Deviation) -> Text {
-  spelled_out(:literal(Literal { amount: :exact(deviation.reach), unit: deviation.unit }))
+  match deviation {
+    :absolute(reach, unit) => spelled_out(:literal(Literal { amount: :exact(reach), unit }))
+    :percent(reach) => "{reach.numerator.text}/{reach.denominator.text}%"
+  }
 }
 
 fn reading_of(text: Str) -> Text {

@@ -78,8 +78,12 @@ spec fn of_written_unit(unit: Unit, above: Kinds, units: Units, base: Str) -> Ki
 
 // Whether a figure in this unit may have this side of a tolerance.
 spec fn suits(deviation: Deviation, figure: Unit, above: Kinds, units: Units, base: Str) -> Bool {
-  of_written_unit(deviation.unit, above, units, base) is some(own)
-    and own.power == units.power_in(figure, base)
+  match deviation {
+    :absolute(_, unit) => of_written_unit(unit, above, units, base) is some(own)
+      and own.power == units.power_in(figure, base)
+    :percent(_) => not units.is_scale(figure)
+      and any other: Text { units.power_in(figure, other) != 0 }
+  }
 }
 
 spec fn is_ambiguous(unit: Unit, above: Kinds) -> Bool {

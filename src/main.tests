@@ -495,3 +495,84 @@ test "a tolerance replaces the half digit, and the answer shows its ends" with s
 
     """)
 }
+
+test "a tolerance may be a share of its figure, and is carried through a formula" with scenarios {
+  sheet = """
+    flow = 250 kg/s +- 2 % -> kg/s
+    mass = flow * 2.0 s -> kg
+    offset = -12 m [+10 %, -5 %] -> m
+    run = 2 * (5 m +- 0.1) + -2.00 m -> m
+    plain = 5.0 m + -2.0 m -> m
+    """
+  expect_answers(sheet, """
+    flow = 2.5e2 kg/s
+      before rounding: 250 kg/s, give or take 5.0 kg/s
+      the truth is between 245.0 and 255.0 kg/s
+      sheet:1: flow = 250 kg/s +- 2 % -> kg/s
+
+    mass = 5.0e2 kg
+      before rounding: 500 kg, give or take 23 kg
+      the truth is between 477 and 523 kg
+      sheet:1: flow = 250 kg/s +- 2 % -> kg/s
+      sheet:2: mass = flow * 2.0 s -> kg
+
+    offset = -12 m
+      before rounding: -12 m, give or take 1.2 m
+      the truth is between -12.6 and -10.8 m
+      sheet:3: offset = -12 m [+10 %, -5 %] -> m
+
+    run = 8.0 m
+      before rounding: 8 m, give or take 0.21 m
+      the truth is between 7.79 and 8.21 m
+      sheet:4: run = 2 * (5 m +- 0.1) + -2.00 m -> m
+
+    plain = 3.0 m
+      before rounding: 3 m, give or take 0.10 m
+      sheet:5: plain = 5.0 m + -2.0 m -> m
+
+    """)
+}
+
+test "a tolerance that could be misread, or doesn't fit its figure, is withheld" with scenarios {
+  sheet = """
+    unit % = 1/100
+    a = 85 % +- 2 % -> %
+    b = 85 +- 2 %
+    c = 300 K +- 1 % -> K
+    d = 85 % +- 2 -> %
+    e = 5 m +- 1 kg
+    f = 5 m +- 1 ft
+    g = 1 / (2 s +- 2)
+    """
+  expect_withheld(
+    sheet,
+    "0 units and 6 calculations",
+    """
+      a is withheld: a tolerance in % could mean two things here; give it in the figure's unit, as in 85 % +- 2
+        sheet:2: a = 85 % +- 2 % -> %
+
+      b is withheld: a tolerance in % could mean two things here; give it in the figure's unit, as in 85 % +- 2
+        sheet:3: b = 85 +- 2 %
+
+      c is withheld: a tolerance in % could mean two things here; give it in the figure's unit, as in 85 % +- 2
+        sheet:4: c = 300 K +- 1 % -> K
+
+      d = 85 %
+        before rounding: 85 %, give or take 2.0 %
+        the truth is between 83.0 and 87.0 %
+        sheet:5: d = 85 % +- 2 -> %
+        1 % = 0.01
+          * 0.01  sheet:1: unit % = 1/100
+
+      e is withheld: can't add kg to m
+        sheet:6: e = 5 m +- 1 kg
+
+      f is withheld: no unit is named ft
+        sheet:7: f = 5 m +- 1 ft
+
+      g is withheld: it divides by something that its measurements can't tell from zero
+        sheet:8: g = 1 / (2 s +- 2)
+
+      """,
+  )
+}

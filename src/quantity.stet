@@ -1,5 +1,5 @@
 // Arithmetic on quantities, which keeps track of their dimensions, and of which are temperatures.
-import ./arithmetic { Fraction }
+import ./arithmetic { Arithmetic, Fraction }
 import ./dimension { Dimension, PowerTooLarge, fits }
 import ./estimate { BadDivisor, Estimate }
 import ./units { Measure }
@@ -20,6 +20,7 @@ pub type Mismatch =
   | scaled_temperature
   | temperature_as_difference
   | difference_as_temperature
+  | ambiguous_percent
 
 spec fn same_powers(left: Dimension, right: Dimension) -> Bool {
   every base: Text { left.power_of(base) == right.power_of(base) }
@@ -93,6 +94,19 @@ pub fn Quantity.minus(self, other: Quantity) -> Quantity {
 
   is_temperature = @is_temperature and not other.is_temperature
   Quantity { estimate: @estimate.minus(other.estimate), dimension: @dimension, is_temperature }
+}
+
+// Returns so many hundredths of an exact figure's size. 2 % of a temperature would depend on its
+// scale, and 2 % of 85 % could be two points.
+pub fn Quantity.percent(self, count: Estimate) -> Quantity {
+  claim fails == (@is_temperature or every base: Text { @dimension.power_of(base) == 0 })
+  claim if succeeds { result.dimension == @dimension and not result.is_temperature }
+
+  if @is_temperature or @dimension == Dimension.plain_number() { fail Mismatch.ambiguous_percent }
+
+  hundred = Fraction.whole(if @estimate.value.is_negative() { -100 } else { 100 })
+  hundredth = Estimate.exact(Arithmetic.divide(@estimate.value, hundred))
+  Quantity { estimate: count.times(hundredth), dimension: @dimension }
 }
 
 pub fn Quantity.negated(self) -> Quantity {

@@ -150,6 +150,8 @@ fn explained(refusal: Refusal) -> Text {
       "it's a temperature, and the requested unit is for differences"
     :mismatch(:difference_as_temperature) =>
       "it's a temperature difference, so put delta before the requested unit"
+    :mismatch(:ambiguous_percent) =>
+      "a tolerance in % could mean two things here; give it in the figure's unit, as in 85 % +- 2"
     :below_absolute_zero => "it has a temperature below absolute zero"
     :divisor(:zero) => "it divides by zero"
     :divisor(:may_be_zero) => "it divides by something that its measurements can't tell from zero"

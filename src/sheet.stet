@@ -147,9 +147,10 @@ fn value_of(
 
   match expression {
     :literal(literal) => value_of_literal(literal, values, units)
-    :toleranced(literal, upper, lower) => value_of_literal(literal, values, units)
-      .plus(leeway(upper, values, units))
-      .plus(leeway(lower, values, units))
+    :toleranced(literal, upper, lower) => {
+      figure = value_of_literal(literal, values, units)
+      figure.plus(leeway(figure, upper, values, units)).plus(leeway(figure, lower, values, units))
+    }
     :name(name) => match values.get(name) {
       some(:known(quantity)) => quantity
       some(:withheld) => fail BadName.withheld(name)
@@ -224,9 +225,14 @@ fn value_of_literal(literal: Literal, values: Values, units: Units) -> Quantity 
 }
 
 // What one side of a tolerance adds to its figure. A scale there stands for its degree.
-fn leeway(deviation: Deviation, values: Values, units: Units) -> Quantity {
-  degree = Measure { ..measure_of(deviation.unit, values, units), zero: none }
-  Quantity.of(Estimate.reaching(deviation.reach.value()), degree)
+fn leeway(figure: Quantity, deviation: Deviation, values: Values, units: Units) -> Quantity {
+  match deviation {
+    :absolute(reach, unit) => {
+      degree = Measure { ..measure_of(unit, values, units), zero: none }
+      Quantity.of(Estimate.reaching(reach.value()), degree)
+    }
+    :percent(reach) => figure.percent(Estimate.reaching(reach.value()))
+  }
 }
 
 fn physical(take quantity: Quantity) -> Quantity {

@@ -63,8 +63,10 @@ pub type Amount = measured(Number) | exact(Ratio)
 // A number and its unit, such as 12.5 L/min.
 pub data Literal { amount: Amount, unit: Unit }
 
-// One side of a tolerance. Its reach is negative if it's the side below the figure.
-pub data Deviation { reach: Ratio, unit: Unit }
+// One side of a tolerance. Its number is negative if it's the side below the figure.
+pub type Deviation = absolute(Ratio, Unit) | percent(Ratio)
+
+spec fn Deviation.has_unit(self, unit: Unit) -> Bool { self is :absolute(_, own) and own == unit }
 
 pub type Operator = add | subtract | multiply | divide
 
@@ -81,7 +83,7 @@ pub spec fn Expression.has_unit(self, unit: Unit) -> Bool {
   match self {
     :literal(literal) => literal.unit == unit
     :toleranced(figure, above, below) =>
-      figure.unit == unit or above.unit == unit or below.unit == unit
+      figure.unit == unit or above.has_unit(unit) or below.has_unit(unit)
     :name(_) => false
     :negated(inner) | :power(inner, _) => inner.has_unit(unit)
     :series(first, steps) => first.has_unit(unit) or any step in steps { step.1.has_unit(unit) }

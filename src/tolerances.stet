@@ -1,6 +1,6 @@
 // Reads a figure with its tolerance, such as 25 mm +- 0.02 or 25 mm [+0.021, -0].
 import scan { Scanner }
-import ./syntax { Deviation, Expression, Literal, Ratio, Unit }
+import ./syntax { Deviation, Expression, Literal, Ratio, Term, Unit }
 import ./tokens
 
 const marks: List<Text> = ["+-", "+/-", "±"]
@@ -31,7 +31,22 @@ pub fn figure_is_next(input: Scanner) -> Bool {
 }
 
 // One side of a tolerance, as it was written.
-data Side { size: Ratio, unit: Unit? }
+data Side { reach: Ratio, unit: Unit? }
+
+fn Side.negated(self) -> Side { Side { ..self, reach: @reach.negated() } }
+
+// Here % is a share of the figure, whether or not a unit has that name.
+fn Side.is_percent(self) -> Bool {
+  @unit is some(unit) and unit.terms == [Term { name: "%", power: 1 }]
+}
+
+fn Side.absolute_unit(self) -> Unit? {
+  if @is_percent() { none } else { @unit }
+}
+
+fn Side.deviation(self, figure_unit: Unit) -> Deviation {
+  if @is_percent() { :percent(@reach) } else { :absolute(@reach, @unit else figure_unit) }
+}
 
 pub fn read_figure(edit input: Scanner) -> Expression {
   ratio = tokens.read_ratio(edit input)
@@ -43,19 +58,15 @@ pub fn read_figure(edit input: Scanner) -> Expression {
   }
 
   // 25 +- 0.02 mm means 25 mm +- 0.02.
-  unit = own_unit else above.unit else below.unit else Unit.plain_number()
-  :toleranced(
-    Literal { amount: :exact(ratio), unit },
-    Deviation { reach: above.size, unit: above.unit else unit },
-    Deviation { reach: below.size.negated(), unit: below.unit else unit },
-  )
+  unit = own_unit else above.absolute_unit() else below.absolute_unit() else Unit.plain_number()
+  :toleranced(Literal { amount: :exact(ratio), unit }, above.deviation(unit), below.deviation(unit))
 }
 
 // Reads "+- 0.02" or "[+0.021, -0]", and returns the side above and the side below.
 fn read_sides(edit input: Scanner) -> (Side, Side) {
   if marks.any(mark => input.eat_token(mark)) {
     side = read_side(edit input)
-    return (side, side)
+    return (side, side.negated())
   }
 
   input.expect_token("[")
@@ -65,12 +76,12 @@ fn read_sides(edit input: Scanner) -> (Side, Side) {
   input.expect_token("-")
   below = read_side(edit input)
   input.expect_token("]")
-  (above, below)
+  (above, below.negated())
 }
 
 fn read_side(edit input: Scanner) -> Side {
   if input.skip_to_token() == '-' { fail input.error("a tolerance can't be negative") }
 
-  size = tokens.read_ratio(edit input)
-  Side { size, unit: tokens.eat_unit(edit input) }
+  reach = tokens.read_ratio(edit input)
+  Side { reach, unit: tokens.eat_unit(edit input) }
 }

@@ -90,8 +90,8 @@ fn Trail.gather(self, expression: Expression, edit entry: Entry) {
     :literal(literal) => entry.units[literal.unit.text] = literal.unit
     :toleranced(figure, above, below) => {
       entry.units[figure.unit.text] = figure.unit
-      entry.units[above.unit.text] = above.unit
-      entry.units[below.unit.text] = below.unit
+      if above is :absolute(_, unit) { entry.units[unit.text] = unit }
+      if below is :absolute(_, unit) { entry.units[unit.text] = unit }
       entry.has_tolerance = true
     }
     :name(name) => {

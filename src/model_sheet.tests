@@ -6,13 +6,14 @@ import ./world { Powers, TrueUnit, World, base_unit, combined }
 const max_weight = 12  // This keeps a chain of powers from making enormous numbers.
 
 // From the loosest binding to the tightest.
-pub type Shape = sum | product | single
+pub type Shape = toleranced | sum | product | single
 
 pub data Formula {
   text: Text,
   shape: Shape = :single,
   bases: Powers,
   is_temperature: Bool = false,
+  has_tolerance: Bool = false,
   units: List<TrueUnit>,  // All that go into it.
   weight: Int = 1,        // How many numbers go into it, counting a square's twice.
   amount: Amount?,        // It has none if it should be withheld.
@@ -21,12 +22,12 @@ pub data Formula {
 // In base units.
 pub data Amount {
   value: Rational,
-  // What it comes to if each measurement is off by some drawn part of its last digit.
+  // What it comes to if each measurement is off by a drawn part of what it may be.
   truth: Rational,
   corners: List<Rational>,  // What it comes to for every mix of its parts' highest and lowest.
 }
 
-pub type Operand = measurement | exact | temperature | quotient | earlier_line
+pub type Operand = measurement | exact | temperature | toleranced | quotient | earlier_line
 
 pub type Step =
   | add(Operand)
@@ -49,6 +50,53 @@ fn literal(unit: TrueUnit, is_exact: Bool, edit rng: random.Rng) -> Formula {
   )
   amount = Amount { value: amounts[0], truth: amounts[1], corners: amounts[2..] }
   Formula { ..exactly(text, unit), text: "{text}{unit.suffix()}", amount }.if_physical()
+}
+
+// One side of a tolerance. Its size is in base units.
+data Side { text: Text, size: Rational, units: List<TrueUnit> = [] }
+
+// It's bare, in %, or in any unit of the figure's dimension, which may be a scale.
+fn any_side(figure: Formula, value: Rational, drawn: World, edit rng: random.Rng) -> Side {
+  number = ["0", "{rng.below(30)}", "0.0{rng.below(100)}", "{1 + rng.below(9)}/64"][rng.below(4)]
+  (count, own) = (Rational.parse(number), figure.units[0])
+  other = if own.bases == base_unit("K").bases and rng.below(2) == 0 {
+    drawn.any_scale(edit rng)
+  } else {
+    drawn.any_product(edit rng).padded_to(own.bases)
+  }
+
+  match rng.below(3) {
+    0 if not figure.is_temperature and not own.bases.is_empty() => Side {
+      text: "{number} %",
+      size: count.times(value.distance(Rational(0))).over(Rational(100)),
+    }
+    1 if not own.terms.is_empty() and not other.terms.is_empty() => Side {
+      text: "{number}{other.suffix()}",
+      size: count.times(other.size),
+      units: [other],
+    }
+    else => Side { text: number, size: count.times(own.size) }
+  }
+}
+
+fn toleranced(unit: TrueUnit, drawn: World, edit rng: random.Rng) -> Formula {
+  number = "{rng.below(400) - 100}{["", ".50", "/3"][rng.below(3)]}"
+  (figure, value) = (exactly(number, unit), unit.in_base_units(Rational.parse(number)))
+  is_even = rng.below(2) == 0
+  above = any_side(figure, value, drawn, edit rng)
+  below = if is_even { above } else { any_side(figure, value, drawn, edit rng) }
+  tolerance = if is_even { "+- {above.text}" } else { "[+{above.text}, -{below.text}]" }
+
+  (low, high) = (value.minus(below.size), value.plus(above.size))
+  truth = low.plus(high.minus(low).times(Rational(rng.below(5), 4)))
+  Formula {
+    ..figure,
+    text: "{number}{unit.suffix()} {tolerance}",
+    shape: :toleranced,
+    has_tolerance: true,
+    units: [unit] + above.units + below.units,
+    amount: Amount { value, truth, corners: [low, high] },
+  }.if_physical()
 }
 
 fn exactly(number: Str, unit: TrueUnit) -> Formula {
@@ -114,6 +162,7 @@ fn Formula.joined(self, operator: Char, right: Formula) -> Formula {
       else => 0
     }),
     is_temperature: @is_temperature != right.is_temperature,
+    has_tolerance: @has_tolerance or right.has_tolerance,
     units: @units + right.units,
     weight: @weight + right.weight,
     amount: joined_amount(@amount, operator, right.amount),
@@ -192,12 +241,13 @@ fn ModelSheet.operand(self, operand: Operand, edit rng: random.Rng) -> Formula {
     return Formula { ..line.formula, text: line.name, shape: :single, amount }
   }
 
-  unit = if operand is :temperature {
+  unit = if operand is :temperature or operand is :toleranced and rng.below(4) == 0 {
     @drawn.any_scale(edit rng)
   } else {
     @drawn.any_product(edit rng)
   }
 
+  if operand is :toleranced { return toleranced(unit, @drawn, edit rng) }
   literal(unit, operand is :exact, edit rng)
 }
 

@@ -4,7 +4,7 @@ import ./printed_chains { chains_in, halves, report_blocks }
 import ./rational { Rational, last_place, ten_to_the }
 import ./world { TrueUnit, World }
 
-const range_note = "  rounded outside its range: the truth is between "
+const range_note = "the truth is between "
 
 test "each printed answer has the model's value, give or take, digits and chains" (
   plans: Plans,
@@ -18,7 +18,7 @@ test "each printed answer has the model's value, give or take, digits and chains
   for at, line in shown {
     if line.formula.amount is some(amount) and line.requested is some(unit) {
       expect blocks[at].starts_with("{line.name} = ")
-      expect_numbers(halves(blocks[at], " = ").1, amount, unit)
+      expect_numbers(halves(blocks[at], " = ").1, amount, unit, line.formula.has_tolerance)
       expect_chains(blocks[at], line.formula.units + [unit], sheet.drawn)
     } else {
       expect blocks[at].starts_with("{line.name} is withheld: ")
@@ -50,7 +50,7 @@ fn number_before(suffix: Str, text: Str) -> Text {
   number
 }
 
-fn expect_numbers(text: Str, amount: Amount, unit: TrueUnit) {
+fn expect_numbers(text: Str, amount: Amount, unit: TrueUnit, has_tolerance: Bool = false) {
   lines = text.lines()
   value = unit.reading_of(amount.value)
   ends = amount.lowest_and_highest().map(end => unit.reading_of(end))
@@ -83,14 +83,18 @@ fn expect_numbers(text: Str, amount: Amount, unit: TrueUnit) {
   expect not most.is_less(truth.distance(value))
   expect truth.distance(rounded).is_less(digit.times(Rational(11, 2)))
 
-  if not rounded.is_less(ends[0]) and not ends[1].is_less(rounded) {
+  is_inside = not rounded.is_less(ends[0]) and not ends[1].is_less(rounded)
+  if is_inside and not has_tolerance {
     expect not text.contains(range_note)
     return
   }
 
-  // An answer that can't be true is followed by the range, rounded outward to the same place as the
-  // give or take.
-  expect lines[2].starts_with(range_note)
+  // An answer that can't be true, or that rests on a tolerance, is followed by the range, rounded
+  // outward to the same place as the give or take.
+  expect lines[2].starts_with(
+    if is_inside { "  {range_note}" } else { "  rounded outside its range: {range_note}" }
+  )
+  expect text.count(range_note) == 1
   (lower, rest) = halves(halves(lines[2], range_note).1, " and ")
   upper = number_before(unit.suffix(), rest)
   expect last_place(lower) == last_place(stated) and last_place(upper) == last_place(stated)

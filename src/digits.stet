@@ -1,6 +1,7 @@
 // Writes numbers for people. This is the only place where anything is rounded.
 import ./arithmetic { Arithmetic, Fraction }
 import ./estimate { Estimate }
+import ./limit { Limit }
 
 const max_leading_zeros = 6  // A smaller number is written with an exponent.
 const hint_digits = 7        // How much is shown of a decimal that never ends.
@@ -41,10 +42,46 @@ pub fn margin(size: Fraction) -> Text {
 pub fn ends(estimate: Estimate) -> (Text, Text) {
   require not estimate.is_exact()
 
-  place = margin_place(estimate.margin())
-  low = Arithmetic.round_down(in_steps(estimate.low, place))
-  high = Arithmetic.round_up(in_steps(estimate.high, place))
+  written_ends(estimate, margin_place(estimate.margin()))
+}
+
+// Writes the ends as `ends` does, with the fewest extra places that give the range's own verdict.
+pub fn ends_against(estimate: Estimate, limit: Limit) -> (Text, Text) {
+  require not estimate.is_exact()
+
+  // A finer place never loses the verdict, and it may be thousands of places away. So this goes
+  // down in strides that double, and then halves the last stride.
+  var fine = margin_place(estimate.margin()), stride = 1
+  var too_coarse = fine + 1
+  while not keeps_verdict(estimate, limit, fine) {
+    too_coarse = fine
+    fine -= stride
+    stride *= 2
+  }
+
+  while too_coarse - fine > 1 {
+    middle = fine + (too_coarse - fine) / 2
+    if keeps_verdict(estimate, limit, middle) { fine = middle } else { too_coarse = middle }
+  }
+
+  written_ends(estimate, fine)
+}
+
+fn keeps_verdict(estimate: Estimate, limit: Limit, place: Int) -> Bool {
+  (low, high) = outward_steps(estimate, place)
+  step = step_at(place)
+  limit.verdict(Arithmetic.multiply(low, step), Arithmetic.multiply(high, step))
+    == limit.verdict(estimate.low, estimate.high)
+}
+
+fn written_ends(estimate: Estimate, place: Int) -> (Text, Text) {
+  (low, high) = outward_steps(estimate, place)
   (written(low, place), written(high, place))
+}
+
+fn outward_steps(estimate: Estimate, place: Int) -> (Fraction, Fraction) {
+  low = Arithmetic.round_down(in_steps(estimate.low, place))
+  (low, Arithmetic.round_up(in_steps(estimate.high, place)))
 }
 
 fn margin_place(size: Fraction) -> Int { Arithmetic.first_place(size) - 1 }
@@ -53,9 +90,9 @@ fn rounded(number: Fraction, place: Int) -> Text {
   written(Arithmetic.round_to_nearest(in_steps(number, place)), place)
 }
 
-fn in_steps(number: Fraction, place: Int) -> Fraction {
-  Arithmetic.divide(number, Arithmetic.power(Fraction.whole(10), place))
-}
+fn in_steps(number: Fraction, place: Int) -> Fraction { Arithmetic.divide(number, step_at(place)) }
+
+fn step_at(place: Int) -> Fraction { Arithmetic.power(Fraction.whole(10), place) }
 
 // Writes a whole number of steps of 10^place. The last digit written is always at that place, so
 // 5700 to the nearest hundred is 5.7e3, and a worksheet reads it back with the same precision.

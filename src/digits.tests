@@ -1,5 +1,5 @@
 import scan
-import ./syntax { Number }
+import ./syntax { Comparison, Number }
 import ./tokens
 
 fn ratio(numerator: Int, denominator: Int) -> Fraction {
@@ -81,6 +81,28 @@ test cubed_ends {
   "1", -1, 2     => ("-1.7", "0.0")
   "1", 42, 1000  => ("0.005", "0.142")
   "1", -42, 1000 => ("-0.142", "-0.005")
+}
+
+// The range is 1/3 to 1, and its margin is 0.34.
+fn ends_of_thirds(comparison: Comparison, bound: Str) -> (Text, Text) {
+  ends_against(scaled("1", 2, 3), Limit(comparison, number(bound)))
+}
+
+test ends_of_thirds {
+  :at_least, "0.33"     => ("0.33", "1.00")
+  :at_least, "0.331"    => ("0.333", "1.000")
+  :at_least, "0.33334"  => ("0.33", "1.00")
+  :at_least, "1"        => ("0.33", "1.00")
+  :at_least, "1.000001" => ("0.33", "1.00")
+  :at_most, "0.32999"   => ("0.33", "1.00")
+  :at_most, "0.33"      => ("0.333", "1.000")
+  :at_most, "1"         => ("0.33", "1.00")
+}
+
+test "the ends get just as many places as the verdict needs" {
+  threes = "3".repeat(each(2..40))
+  expect ends_of_thirds(:at_least, "0.{threes}").0 == "0.{threes}"
+  expect ends_of_thirds(:at_most, "0.{threes}").0 == "0.{threes}3"
 }
 
 type Positive = Int where 1 <= it <= 1_000_000

@@ -99,6 +99,11 @@ pub spec fn Expression.has_name(self, name: Str) -> Bool {
   }
 }
 
+pub table Comparison | symbol: Str {
+  at_most            | "<="
+  at_least           | ">="
+}
+
 // A calculation that requests a unit is an answer, and the others are steps on the way to one.
 pub data Calculation { name: Text, expression: Expression, requested: Unit?, line: Line }
 

@@ -91,7 +91,7 @@ spec fn is_ambiguous(unit: Unit, above: Kinds) -> Bool {
 }
 
 pub spec fn of_line(calculation: Calculation, above: Kinds, units: Units, base: Str) -> Kind? {
-  if above.has(calculation.name) {
+  if calculation.role is :named(name) and above.has(name) {
     none
   } else {
     of_formula(calculation.expression, above, units, base)
@@ -101,16 +101,17 @@ pub spec fn of_line(calculation: Calculation, above: Kinds, units: Units, base: 
 // Whether a line has both the name and the dimension of a unit that can be used, so that a reader
 // could take either for the other. No line may, even if its formula makes sense.
 pub spec fn passes_for_unit(calculation: Calculation, above: [Calculation], units: Units) -> Bool {
-  units.offers(calculation.name) and every base: Text {
+  calculation.role is :named(name) and units.offers(name) and every base: Text {
     of_line(calculation, after(above, units, base), units, base) is some(found)
-      and found.power == units.power_in_named(calculation.name, base)
+      and found.power == units.power_in_named(name, base)
   }
 }
 
 pub spec fn after(calculations: [Calculation], units: Units, base: Str) -> Kinds {
   last = calculations.last() else return SpecMap<Text, Kind?>()
   above = after(calculations[..calculations.size - 1], units, base)
-  above.with_entry(last.name, of_line(last, above, units, base))
+  :named(name) = last.role else return above
+  above.with_entry(name, of_line(last, above, units, base))
 }
 
 // Once a step of a series makes no sense, nor does the whole.

@@ -1,9 +1,10 @@
-// Reads a worksheet, which has one definition or calculation on each line.
+// Reads a worksheet, which has one definition, calculation or check on each line.
 import scan { Scanner }
 import unicode
 import ./expressions
 import ./syntax {
-  Calculation, Definition, FixedPoint, Line, Meaning, Number, Ratio, Scale, Unit, Worksheet,
+  Calculation, Check, Comparison, Definition, FixedPoint, Line, Meaning, Number, Ratio, Scale, Unit,
+  Worksheet,
 }
 import ./tokens
 
@@ -53,8 +54,13 @@ fn read_line(edit input: Scanner, line: Line, edit worksheet: Worksheet) {
     worksheet.calculations.push(read_calculation(edit input, word, line))
   } else if word is "unit" | "scale" | "base" {
     worksheet.definitions.push(read_definition(edit input, word, line))
+  } else if word == "check" {
+    worksheet.calculations.push(read_check(edit input, line))
   } else {
-    fail input.error_at(0, "expected `NAME =`, or a line that begins with unit, scale or base")
+    fail input.error_at(
+      0,
+      "expected `NAME =`, or a line that begins with unit, scale or base, or a check",
+    )
   }
 
   expect_end(edit input)
@@ -65,7 +71,26 @@ fn read_calculation(edit input: Scanner, name: Str, line: Line) -> Calculation {
 
   expression = expressions.read_formula(edit input)
   requested = if input.eat_token("->") { some(tokens.read_unit(edit input)) } else { none }
-  Calculation { name, expression, requested, line }
+  Calculation { role: :named(name), expression, requested, line }
+}
+
+// Reads "gap >= 0.01 mm".
+fn read_check(edit input: Scanner, line: Line) -> Calculation {
+  name = tokens.eat_name(edit input)
+  if name.is_empty() { fail input.error("expected the name of a calculation") }
+
+  comparison = Comparison.all.first_where(each => input.eat_token(each.symbol))
+    else fail input.error("expected `<=` or `>=`")
+  limit = tokens.read_signed_number(edit input)
+  if tokens.denominator_is_next(input) { fail input.error("a limit is a decimal, not a fraction") }
+
+  unit = tokens.eat_unit(edit input) else Unit.plain_number()
+  Calculation {
+    role: :check(Check { name, comparison, limit }),
+    expression: :name(name),
+    requested: unit,
+    line,
+  }
 }
 
 fn read_definition(edit input: Scanner, keyword: Str, line: Line) -> Definition {

@@ -87,15 +87,25 @@ expect complaint("unit a = " + "(".repeat(5000)) == "f:1: this line is nested to
 
 test "a calculation may request a unit, and may be named like a keyword" {
   worksheet = parse_text("base = 2.0 m\narea = base^2->ft^2")
-  expect worksheet.calculations.map(each => (each.name, each.requested?.text else "none"))
-    == [("base", "none"), ("area", "ft^2")]
+  expect worksheet.calculations.map(each => (each.role, each.requested?.text else "none"))
+    == [(:named("base"), "none"), (:named("area"), "ft^2")]
 }
 
 test "a calculation that can't be read says why" {
   expect complaint("x 3")
-    == "f:1:1: expected `NAME =`, or a line that begins with unit, scale or base"
+    == "f:1:1: expected `NAME =`, or a line that begins with unit, scale or base, or a check"
   expect complaint("exact = 3") == "f:1:1: a calculation can't be named exact"
   expect complaint("x = 3 m ->") == "f:1:11: expected a unit"
   expect complaint("x = 1 200 m") == "f:1:7: expected the end of the line"
   expect complaint("x = " + "-(".repeat(5000)) == "f:1: this line is nested too deeply"
+}
+
+test "a check that can't be read says why" {
+  expect complaint("check >= 3") == "f:1:7: expected the name of a calculation"
+  expect complaint("check x {each("< 3", "= 3", "=> 3", "+ 1 <= 3")}")
+    == "f:1:9: expected `<=` or `>=`"
+  expect complaint("check x <= {each("y", "exact 3", "")}") == "f:1:12: expected a number"
+  expect complaint("check x <= 1/3") == "f:1:13: a limit is a decimal, not a fraction"
+  expect complaint("check x <= 3 m {each("+- 1", "-> ft")}")
+    == "f:1:16: expected the end of the line"
 }

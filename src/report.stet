@@ -1,9 +1,10 @@
-// Writes out a worksheet's answers, and the reason for each thing that's withheld.
+// Writes out a worksheet's answers and checks, and the reason for each thing that's withheld.
 import ./arithmetic { Arithmetic }
 import ./digits
 import ./dimension { Dimension }
+import ./limit { Limit }
 import ./sheet { Answer, Refusal, Row }
-import ./syntax { Line, Worksheet }
+import ./syntax { Calculation, Check, Line, Worksheet }
 import ./units { Chain, Link, Measure, Problem, Units }
 import ./working { Working }
 
@@ -45,11 +46,23 @@ fn problem_block(problem: Problem) -> Text {
 }
 
 fn row_block(row: Row) -> Text? {
-  (name, line) = (row.calculation.name, row.calculation.line)
-  match row.outcome {
-    :step => none
-    :answer(answer) => "{name} = {headline(answer)}\n{working_lines(answer.working)}"
-    :refused(refusal) => "{name} is withheld: {explained(refusal)}\n  {cited(line)}\n"
+  (title, line) = (title_of(row.calculation), row.calculation.line)
+  match (row.outcome, row.calculation.role) {
+    (:step, _) => none
+    (:answer(answer), :named(_)) => "{title} = {headline(answer)}\n{working_lines(answer.working)}"
+    (:answer(answer), :check(check)) =>
+      "{title}: {verdict_lines(check, answer)}\n{working_lines(answer.working)}"
+    (:refused(refusal), _) => "{title} is withheld: {explained(refusal)}\n  {cited(line)}\n"
+  }
+}
+
+fn title_of(calculation: Calculation) -> Text {
+  match calculation.role {
+    :named(name) => name
+    :check(check) => {
+      unit = calculation.requested else panic("a check requests its limit's unit")
+      "check {check.name} {check.comparison.symbol} {check.limit.text}{suffix(unit.text)}"
+    }
   }
 }
 
@@ -63,9 +76,7 @@ fn working_lines(working: Working) -> Text {
 
 fn headline(answer: Answer) -> Text {
   (reading, unit) = (answer.reading, suffix(answer.unit.text))
-  if reading.is_exact() {
-    return digits.exactly_with_hint(reading.value, "{unit} exactly")
-  }
+  if reading.is_exact() { return exact_value(answer) }
 
   unrounded = digits.exactly_with_hint(reading.value, unit)
   margin = digits.margin(reading.margin())
@@ -79,6 +90,20 @@ fn headline(answer: Answer) -> Text {
   (low, high) = digits.ends(reading)
   warning = if is_outside { "rounded outside its range: " } else { "" }
   "{lines}\n  {warning}the truth is between {low} and {high}{unit}"
+}
+
+fn verdict_lines(check: Check, answer: Answer) -> Text {
+  (reading, unit) = (answer.reading, suffix(answer.unit.text))
+  limit = Limit(check.comparison, check.limit)
+  verdict = limit.verdict(reading.low, reading.high).word
+  if reading.is_exact() { return "{verdict}\n  the value is {exact_value(answer)}" }
+
+  (low, high) = digits.ends_against(reading, limit)
+  "{verdict}\n  the truth is between {low} and {high}{unit}"
+}
+
+fn exact_value(answer: Answer) -> Text {
+  digits.exactly_with_hint(answer.reading.value, "{suffix(answer.unit.text)} exactly")
 }
 
 // What follows a number. A plain number has no unit to show.

@@ -75,7 +75,7 @@ pub fn evaluate(calculations: [Calculation], units: Units) -> List<Row> {
     invariant every done, row in rows { is_backed(row.outcome, calculations, done, units) }
     invariant every done in 0..at {
       if kinds.passes_for_unit(calculations[done], calculations[..done], units) {
-        values.get(calculations[done].name) is some(:withheld)
+        calculations[done].role is :named(name) and values.get(name) is some(:withheld)
       }
     }
 
@@ -89,17 +89,20 @@ pub fn evaluate(calculations: [Calculation], units: Units) -> List<Row> {
 
     var value = Value.withheld
     outcome = {
-      if values.has(calculation.name) { fail BadName.repeated(calculation.name) }
+      if calculation.role is :named(name) and values.has(name) { fail BadName.repeated(name) }
       quantity =
         physical(value_of(calculation.expression, values, units, proof_only(calculations[..at])))
-      if units.has_unit(calculation.name, quantity.dimension) { fail BadName.passes_for_unit }
+      if calculation.role is :named(name) {
+        if units.has_unit(name, quantity.dimension) { fail BadName.passes_for_unit }
 
-      // Later lines can use the quantity even if it can't be shown in the requested unit.
-      value = :known(quantity)
-      trail.add(calculation)
+        // Later lines can use the quantity even if it can't be shown in the requested unit.
+        value = :known(quantity)
+        trail.add(name, calculation)
+      }
+
       if calculation.requested is some(unit) {
         reading = quantity.in_unit(units.measure(unit))
-        Outcome.answer(Answer { reading, unit, working: trail.show(calculation.name, unit, units) })
+        Outcome.answer(Answer { reading, unit, working: trail.show(calculation, unit, units) })
       } else {
         Outcome.step
       }
@@ -119,7 +122,7 @@ pub fn evaluate(calculations: [Calculation], units: Units) -> List<Row> {
       is_sound(calculation, calculations[..at], units),
       rows,
     )
-    values[calculation.name] = value
+    if calculation.role is :named(name) { values[name] = value }
     rows.push(Row { calculation, outcome })
   }
 

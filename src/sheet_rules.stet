@@ -22,7 +22,13 @@ spec fn is_fair(row: Row, is_sound_line: Bool, above: [Row]) -> Bool {
 }
 
 spec fn is_refused(name: Str, rows: [Row]) -> Bool {
-  any row in rows { row.calculation.name == name and row.outcome is :refused(_) }
+  any row in rows {
+    row.calculation.role is :named(own) and own == name and row.outcome is :refused(_)
+  }
+}
+
+spec fn names(formula: Expression, calculation: Calculation) -> Bool {
+  calculation.role is :named(name) and formula.has_name(name)
 }
 
 // Whether a number in this unit goes into a line, by way of any number of lines above it.
@@ -31,8 +37,7 @@ spec fn rests_on(calculations: [Calculation], at: Int, unit: Unit) -> Bool {
 
   calculation = calculations.get(at) else return false
   calculation.expression.has_unit(unit) or any earlier in 0..at {
-    calculation.expression.has_name(calculations[earlier].name)
-      and rests_on(calculations, earlier, unit)
+    names(calculation.expression, calculations[earlier]) and rests_on(calculations, earlier, unit)
   }
 }
 
@@ -41,7 +46,7 @@ spec fn is_backed(outcome: Outcome, calculations: [Calculation], at: Int, units:
   :answer(answer) = outcome else return true
   every unit: Unit {
     if unit == answer.unit or rests_on(calculations, at, unit) {
-      units.offers_all_of(unit) and any chain in answer.working.chains { chain.unit == unit.text }
+      units.offers_all_of(unit) and answer.working.has_chain(unit.text)
     }
   }
 }
@@ -55,7 +60,7 @@ spec fn uses_false_unit(
 ) -> Bool {
   any at, calculation in calculations {
     at < count
-      and formula.has_name(calculation.name)
+      and names(formula, calculation)
       and kinds.passes_for_unit(calculation, calculations[..at], units)
   }
 }
@@ -109,10 +114,10 @@ spec fn are_traced(
   units: Units,
 ) -> Bool {
   every at, calculation in calculations {
-    if at < count {
-      values.has(calculation.name) and every unit: Unit {
-        if values.get(calculation.name) is some(:known(_)) and rests_on(calculations, at, unit) {
-          units.offers_all_of(unit) and trail.lists(calculation.name, unit.text)
+    if at < count and calculation.role is :named(name) {
+      values.has(name) and every unit: Unit {
+        if values.get(name) is some(:known(_)) and rests_on(calculations, at, unit) {
+          units.offers_all_of(unit) and trail.lists(name, unit.text)
         }
       }
     }

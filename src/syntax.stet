@@ -105,6 +105,13 @@ pub table Comparison | symbol: Str {
 }
 
 // A calculation that requests a unit is an answer, and the others are steps on the way to one.
-pub data Calculation { name: Text, expression: Expression, requested: Unit?, line: Line }
+pub data Calculation { role: Role, expression: Expression, requested: Unit?, line: Line }
+  where role is :named(_) or requested is not none
+
+// A check is worked out as an answer whose formula is the name that it checks, and whose requested
+// unit is its limit's. It has no name of its own, so no other line can use it.
+pub type Role = named(Text) | check(Check)
+
+pub data Check { name: Text, comparison: Comparison, limit: Number }
 
 pub data Worksheet { definitions: List<Definition> = [], calculations: List<Calculation> = [] }

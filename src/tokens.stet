@@ -68,14 +68,13 @@ pub fn denominator_is_next(input: Scanner) -> Bool {
   digit_follows(input, "/") or digit_follows(input, "/.")
 }
 
+pub fn read_signed_number(edit input: Scanner) -> Number {
+  if input.eat_token("-") { read_number(edit input).negated() } else { read_number(edit input) }
+}
+
 // Reads a decimal or a fraction, which may be negative.
 pub fn read_ratio(edit input: Scanner) -> Ratio {
-  numerator = if input.eat_token("-") {
-    read_number(edit input).negated()
-  } else {
-    read_number(edit input)
-  }
-
+  numerator = read_signed_number(edit input)
   if not denominator_is_next(input) { return Ratio { numerator } }
 
   input.expect_token("/")

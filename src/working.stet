@@ -5,6 +5,10 @@ import ./units { Chain, Unavailable, Units }
 
 pub data Working { lines: List<Line>, chains: List<Chain>, has_tolerance: Bool }
 
+pub spec fn Working.has_chain(self, unit: Str) -> Bool {
+  any chain in @chains { chain.unit == unit }
+}
+
 type Entry {
   line: Line,
   position: Size,
@@ -33,21 +37,21 @@ pub spec fn Trail.holds(self, unit: Unit) -> Bool {
 pub fn Trail.new() -> Trail { Trail { entries: Map() } }
 
 // Every calculation that this one names must have been added.
-pub fn Trail.add(edit self, calculation: Calculation) {
+pub fn Trail.add(edit self, name: Str, calculation: Calculation) {
   spec formula = calculation.expression
   claim every unit: Unit {
-    if formula.has_unit(unit) { @lists(calculation.name, unit.text) }
+    if formula.has_unit(unit) { @lists(name, unit.text) }
   }
 
-  claim every name: Text {
+  claim every other: Text {
     every text: Text {
-      if (old self).lists(name, text) and formula.has_name(name) { @lists(calculation.name, text) }
+      if (old self).lists(other, text) and formula.has_name(other) { @lists(name, text) }
     }
   }
 
-  claim every name: Text {
+  claim every other: Text {
     every text: Text {
-      if (old self).lists(name, text) and name != calculation.name { @lists(name, text) }
+      if (old self).lists(other, text) and other != name { @lists(other, text) }
     }
   }
 
@@ -55,9 +59,13 @@ pub fn Trail.add(edit self, calculation: Calculation) {
     if @holds(unit) { (old self).holds(unit) or formula.has_unit(unit) }
   }
 
+  @entries[name] = @entry_for(calculation)
+}
+
+fn Trail.entry_for(self, calculation: Calculation) -> Entry {
   var entry = Entry { line: calculation.line, position: @entries.size }
   @gather(calculation.expression, edit entry)
-  @entries[calculation.name] = entry
+  entry
 }
 
 // Whether the entry has the formula's own units, and those of each calculation that it names.
@@ -114,18 +122,26 @@ fn Trail.gather(self, expression: Expression, edit entry: Entry) {
 
 // Returns the chain of every unit that went into an answer. Its lines go back only as far as
 // earlier answers, or a running total would repeat the whole sheet at every row.
-pub fn Trail.show(edit self, name: Str, requested: Unit, catalog: Units) -> Working {
+pub fn Trail.show(edit self, calculation: Calculation, requested: Unit, catalog: Units) -> Working {
+  spec formula = calculation.expression
   claim if succeeds {
-    every text: Text {
-      if text == requested.text or @lists(name, text) {
-        any chain in result.chains { chain.unit == text }
+    every unit: Unit {
+      if unit == requested or formula.has_unit(unit) { result.has_chain(unit.text) }
+    }
+  }
+
+  claim if succeeds {
+    every name: Text {
+      every text: Text {
+        if formula.has_name(name) and @lists(name, text) { result.has_chain(text) }
       }
     }
   }
 
   claim if fails Unavailable(_) {
     any unit: Unit {
-      (unit == requested or @holds(unit)) and not catalog.offers_all_of(unit)
+      (unit == requested or formula.has_unit(unit) or @holds(unit))
+        and not catalog.offers_all_of(unit)
     }
   }
 
@@ -135,14 +151,17 @@ pub fn Trail.show(edit self, name: Str, requested: Unit, catalog: Units) -> Work
 
   claim every unit: Unit { @holds(unit) == (old self).holds(unit) }
 
-  var used = copy @entries[name].units
-  used[requested.text] = requested
-  chains = used.map((_, unit) => catalog.chain(unit))
+  var entry = @entry_for(calculation)
+  entry.units[requested.text] = requested
+  chains = entry.units.map((_, unit) => catalog.chain(unit))
 
-  start: List<Text> = [name]
-  names =
-    graph.reachable(start, each => if @entries[each].is_shown { [] } else { @entries[each].inputs })
-  lines = names.keys().sorted_by(each => @entries[each].position).map(each => @entries[each].line)
-  @entries[name].is_shown = true
-  Working { lines, chains, has_tolerance: @entries[name].has_tolerance }
+  names = graph.reachable(entry.inputs, each => if @entries[each].is_shown {
+    []
+  } else {
+    @entries[each].inputs
+  })
+
+  above = names.keys().sorted_by(each => @entries[each].position).map(each => @entries[each].line)
+  if calculation.role is :named(name) { @entries[name].is_shown = true }
+  Working { lines: above + [entry.line], chains, has_tolerance: entry.has_tolerance }
 }

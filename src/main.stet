@@ -19,6 +19,7 @@ Options is cli.Cli { files as "FILE" }
 const exit_withheld: u8 = 1
 const exit_unreadable: u8 = 2
 const exit_output_lost: u8 = 3
+const exit_unmet_check: u8 = 4
 
 type NotText { name: Text }
 
@@ -48,10 +49,15 @@ fn main() -> u8 {
     return io.report(exit_output_lost, "worksheet: the output is incomplete: {e}")
   }
 
-  if findings.withheld_units == 0 and findings.withheld_calculations == 0 { return 0 }
+  if findings.withheld_units > 0 or findings.withheld_calculations > 0 {
+    units = findings.withheld_units.with_noun("unit", "units")
+    calculations = findings.withheld_calculations.with_noun("calculation", "calculations")
+    io.print_error("worksheet: withheld {units} and {calculations}")
+    return exit_withheld
+  }
 
-  units = findings.withheld_units.with_noun("unit", "units")
-  calculations = findings.withheld_calculations.with_noun("calculation", "calculations")
-  io.print_error("worksheet: withheld {units} and {calculations}")
-  exit_withheld
+  if findings.unmet_checks == 0 { return 0 }
+
+  io.print_error("worksheet: {findings.unmet_checks.with_noun("check", "checks")} didn't pass")
+  exit_unmet_check
 }

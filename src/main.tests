@@ -705,3 +705,78 @@ test "a check is withheld as an answer would be, and a calculation may be named 
       """,
   )
 }
+
+fn expect_unmet(sheet: Str, count: Str, stdout: Str) {
+  with_tool(() => {
+    write_file("sheet", sheet)
+    expect run_command("sheet")
+      == CommandResult { exit_code: 4, stdout, stderr: "worksheet: {count} didn't pass\n" }
+  })
+}
+
+test "a check goes by the exact range, and its figures get the places that show it" with scenarios {
+  sheet = """
+    x = 10 m +- 0.123 -> m
+    check x >= 9.877 m
+    check x <= 9.877 m
+    check x >= 10.1231 m
+    load = 2.0 kg
+    check load <= 2 kg
+    third = 1/3
+    check third <= 0.3333
+    n = 3
+    check n >= 3
+    """
+  expect_unmet(
+    sheet,
+    "4 checks",
+    """
+      x = 10.0 m
+        before rounding: 10 m, give or take 0.13 m
+        the truth is between 9.87 and 10.13 m
+        sheet:1: x = 10 m +- 0.123 -> m
+
+      check x >= 9.877 m: passes
+        the truth is between 9.877 and 10.123 m
+        sheet:1: x = 10 m +- 0.123 -> m
+        sheet:2: check x >= 9.877 m
+
+      check x <= 9.877 m: undecided
+        the truth is between 9.87 and 10.13 m
+        sheet:1: x = 10 m +- 0.123 -> m
+        sheet:3: check x <= 9.877 m
+
+      check x >= 10.1231 m: fails
+        the truth is between 9.877 and 10.123 m
+        sheet:1: x = 10 m +- 0.123 -> m
+        sheet:4: check x >= 10.1231 m
+
+      check load <= 2 kg: undecided
+        the truth is between 1.950 and 2.050 kg
+        sheet:5: load = 2.0 kg
+        sheet:6: check load <= 2 kg
+
+      check third <= 0.3333: fails
+        the value is 1/3 exactly (about 0.3333333)
+        sheet:7: third = 1/3
+        sheet:8: check third <= 0.3333
+
+      check n >= 3: passes
+        the value is 3 exactly
+        sheet:9: n = 3
+        sheet:10: check n >= 3
+
+      """,
+  )
+}
+
+test "one check that fails or is undecided exits with 4, unless anything is withheld"
+    with scenarios {
+  sheet = "x = 5 m +- 1\ncheck x <= {each("3", "5")} m\ncheck x <= 6 m\n"
+  with_tool(() => {
+    expect run_command("-", input: sheet).exit_code == 4
+    expect run_command("-", input: sheet + "unit m = 2 m").exit_code == 1
+    expect run_command("-", input: sheet + "unit ft = 1 yd").exit_code == 1
+    expect run_command("-", input: sheet + "y = z").exit_code == 1
+  })
+}

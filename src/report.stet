@@ -2,13 +2,18 @@
 import ./arithmetic { Arithmetic }
 import ./digits
 import ./dimension { Dimension }
-import ./limit { Limit }
+import ./limit { Limit, Verdict }
 import ./sheet { Answer, Refusal, Row }
 import ./syntax { Calculation, Check, Line, Worksheet }
 import ./units { Chain, Link, Measure, Problem, Units }
 import ./working { Working }
 
-pub data Report { text: Text, withheld_units: Size, withheld_calculations: Size }
+pub data Report {
+  text: Text,
+  withheld_units: Size,
+  withheld_calculations: Size,
+  unmet_checks: Size,
+}
 
 pub fn Report.of(worksheet: Worksheet) -> Report {
   catalog = Units.new(worksheet.definitions)
@@ -26,7 +31,19 @@ pub fn Report.of(worksheet: Worksheet) -> Report {
     text: blocks.join("\n"),
     withheld_units: catalog.withheld.size,
     withheld_calculations: rows.count(row => row.outcome is :refused(_)),
+    unmet_checks: rows.count(row => is_unmet(row)),
   }
+}
+
+// Whether it's a check that fails or is undecided.
+fn is_unmet(row: Row) -> Bool {
+  row.calculation.role is :check(check)
+    and row.outcome is :answer(answer)
+    and verdict_of(check, answer) != :met
+}
+
+fn verdict_of(check: Check, answer: Answer) -> Verdict {
+  Limit(check.comparison, check.limit).verdict(answer.reading.low, answer.reading.high)
 }
 
 fn problem_block(problem: Problem) -> Text {
@@ -94,11 +111,10 @@ fn headline(answer: Answer) -> Text {
 
 fn verdict_lines(check: Check, answer: Answer) -> Text {
   (reading, unit) = (answer.reading, suffix(answer.unit.text))
-  limit = Limit(check.comparison, check.limit)
-  verdict = limit.verdict(reading.low, reading.high).word
+  verdict = verdict_of(check, answer).word
   if reading.is_exact() { return "{verdict}\n  the value is {exact_value(answer)}" }
 
-  (low, high) = digits.ends_against(reading, limit)
+  (low, high) = digits.ends_against(reading, Limit(check.comparison, check.limit))
   "{verdict}\n  the truth is between {low} and {high}{unit}"
 }
 

@@ -26,6 +26,10 @@ printf 'unit ft = 0.3 m\n' > supplier
 expect_exit 1 "$PROGRAM" sheet supplier
 expect_text out 'height is withheld'
 
+printf 'check height <= 36 ft\n' > limits
+expect_exit 4 "$PROGRAM" sheet limits
+expect_text out 'check height <= 36 ft: undecided'
+
 expect_exit 2 "$PROGRAM" missing
 expect_text err 'no such file or folder'
 

@@ -49,6 +49,12 @@ pub fn Rational.distance(self, other: Rational) -> Rational {
   if @is_less(other) { other.minus(self) } else { @minus(other) }
 }
 
+// The most steps of 10^place that don't exceed it.
+pub fn Rational.steps_below(self, place: Int) -> Integer {
+  steps = @over(ten_to_the(place))
+  steps.top.div_rounded(steps.bottom, :floor) else panic("a divisor isn't zero")
+}
+
 pub fn ten_to_the(place: Int) -> Rational { Rational(10).to_the(place) }
 
 // The power of ten of a decimal's last digit: 2 for "1.2e3".

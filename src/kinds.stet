@@ -77,7 +77,13 @@ spec fn of_written_unit(unit: Unit, above: Kinds, units: Units, base: Str) -> Ki
 }
 
 // Whether a figure in this unit may have this side of a tolerance.
-spec fn suits(deviation: Deviation, figure: Unit, above: Kinds, units: Units, base: Str) -> Bool {
+pub spec fn suits(
+  deviation: Deviation,
+  figure: Unit,
+  above: Kinds,
+  units: Units,
+  base: Str,
+) -> Bool {
   match deviation {
     :absolute(_, unit) => of_written_unit(unit, above, units, base) is some(own)
       and own.power == units.power_in(figure, base)

@@ -96,7 +96,7 @@ pub fn Quantity.minus(self, other: Quantity) -> Quantity {
   Quantity { estimate: @estimate.minus(other.estimate), dimension: @dimension, is_temperature }
 }
 
-// Returns so many hundredths of an exact figure's size. 2 % of a temperature would depend on its
+// Returns so many hundredths of its value's size. 2 % of a temperature would depend on its
 // scale, and 2 % of 85 % could be two points.
 pub fn Quantity.percent(self, count: Estimate) -> Quantity {
   claim fails == (@is_temperature or every base: Text { @dimension.power_of(base) == 0 })

@@ -150,10 +150,8 @@ fn value_of(
 
   match expression {
     :literal(literal) => value_of_literal(literal, values, units)
-    :toleranced(literal, upper, lower) => {
-      figure = value_of_literal(literal, values, units)
-      figure.plus(leeway(figure, upper, values, units)).plus(leeway(figure, lower, values, units))
-    }
+    :toleranced(figure, upper, lower) =>
+      value_of_toleranced(figure, upper, lower, values, units, above)
     :name(name) => match values.get(name) {
       some(:known(quantity)) => quantity
       some(:withheld) => fail BadName.withheld(name)
@@ -227,15 +225,61 @@ fn value_of_literal(literal: Literal, values: Values, units: Units) -> Quantity 
   physical(Quantity.of(reading, measure))
 }
 
-// What one side of a tolerance adds to its figure. A scale there stands for its degree.
-fn leeway(figure: Quantity, deviation: Deviation, values: Values, units: Units) -> Quantity {
-  match deviation {
+fn value_of_toleranced(
+  literal: Literal,
+  upper: Deviation,
+  lower: Deviation,
+  values: Values,
+  units: Units,
+  above: ProofOnly<[Calculation]>,
+) -> Quantity {
+  proved require follow_rules(values, above, units)
+  spec formula = Expression.toleranced(literal, upper, lower)
+  claim if succeeds {
+    every base: Text {
+      ruled_kind(formula, above, units, base) == kind(result, base)
+    }
+  }
+
+  claim if succeeds { is_available(formula, values, units) }
+  claim never fails BadName.withheld(_)
+  claim if every base: Text { ruled_kind(formula, above, units, base) is not none } {
+    succeeds or fails BelowAbsoluteZero(_)
+  }
+
+  figure = value_of_literal(literal, values, units)
+  raised = widened(figure, upper, values, units, above, proof_only(literal.unit))
+  widened(raised, lower, values, units, above, proof_only(literal.unit))
+}
+
+// Adds one side of a tolerance to a figure's range. A scale there stands for its degree.
+fn widened(
+  figure: Quantity,
+  deviation: Deviation,
+  values: Values,
+  units: Units,
+  above: ProofOnly<[Calculation]>,
+  own_unit: ProofOnly<Unit>,
+) -> Quantity {
+  proved require follow_rules(values, above, units)
+  proved require is_in(figure, own_unit, units)
+  claim succeeds == every base: Text {
+    kinds.suits(deviation, own_unit, kinds.after(above, units, base), units, base)
+  }
+
+  claim if succeeds { is_in(result, own_unit, units) }
+  claim if succeeds and deviation is :absolute(_, unit) { units.offers_all_of(unit) }
+  claim never fails BadName.withheld(_)
+
+  leeway = match deviation {
     :absolute(reach, unit) => {
       degree = Measure { ..measure_of(unit, values, units), zero: none }
       Quantity.of(Estimate.reaching(reach.value()), degree)
     }
     :percent(reach) => figure.percent(Estimate.reaching(reach.value()))
   }
+
+  figure.plus(leeway)
 }
 
 fn physical(take quantity: Quantity) -> Quantity {

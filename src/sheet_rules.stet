@@ -75,6 +75,13 @@ spec fn kind(quantity: Quantity, base: Str) -> Kind {
   Kind { power: quantity.dimension.power_of(base), is_temperature: quantity.is_temperature }
 }
 
+// Whether a quantity is of the kind that's written in this unit.
+spec fn is_in(quantity: Quantity, unit: Unit, units: Units) -> Bool {
+  quantity.is_temperature == units.is_scale(unit) and every base: Text {
+    quantity.dimension.power_of(base) == units.power_in(unit, base)
+  }
+}
+
 // Whether these are the values of the calculations above, each of the kind that the rules give it.
 spec fn follow_rules(values: Values, above: [Calculation], units: Units) -> Bool {
   every base: Text {

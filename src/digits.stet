@@ -48,7 +48,7 @@ pub fn ends(estimate: Estimate) -> (Text, Text) {
 // Writes the ends as `ends` does, with the fewest extra places that give the range's own verdict.
 pub fn ends_against(estimate: Estimate, limit: Limit) -> (Text, Text) {
   require not estimate.is_exact()
-  claim before written_ends(_, place) { keeps_verdict(estimate, limit, place) returned true }
+  claim before written_ends(shown, place) { keeps_verdict(shown, limit, place) returned true }
 
   // A finer place never loses the verdict, and it may be thousands of places away. So this goes
   // down in strides that double, and then halves the last stride.

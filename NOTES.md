@@ -1,8 +1,8 @@
 # Notes
 
 ## Open questions
-- **Is a fraction's hint one of the figures of rule 12?** I took it that it isn't, since a check is to
-  have an answer's hint, and the exact fraction is beside it. So below `third = 1/3`,
+- **Is a fraction's hint one of the figures of rule 12?** I took it that it isn't, since a check is
+  to have an answer's hint, and the exact fraction is beside it. So below `third = 1/3`,
   `check third <= 0.3333333` fails, with `the value is 1/3 exactly (about 0.3333333)`, though the
   hint alone would pass. The alternative is to add places to the hint, as to the ends of a range.
 

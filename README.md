@@ -2,8 +2,9 @@
 
 Evaluates a worksheet of measured quantities with exact conversion factors. Each answer comes in the
 unit that you ask for, with its chain of factors and only the digits that your measurements justify.
-Mismatched dimensions and contradictory definitions are caught. The command is written in Stet, and
-leaves the arithmetic to Python's `fractions` module.
+Mismatched dimensions and contradictory definitions are caught. A figure may have a tolerance, and a
+result can be checked against a limit. The command is written in Stet, and leaves the arithmetic to
+Python's `fractions` module.
 
 ## Running it
 Build it with `stet release -o out/worksheet`, which needs Python 3.11 or later and a C compiler.
@@ -29,8 +30,9 @@ rests on it, and still gives the other answers:
 
     out/worksheet examples/units.txt examples/supplier.txt examples/pump.txt
 
-It exits with 0 if all is well, 1 if anything is withheld, 2 if a file or a line can't be read, and
-3 if the output couldn't be written.
+It exits with 0 if all is well, 1 if anything is withheld, 2 if a file or a line can't be read, 3 if
+the output couldn't be written, and 4 if nothing is withheld but a check fails or is undecided. With
+4, standard error says how many checks didn't pass.
 
 ## Writing a worksheet
     unit in = 0.0254 m                        # m, kg, s, A, K, mol and cd are built in
@@ -52,7 +54,7 @@ It exits with 0 if all is well, 1 if anything is withheld, 2 if a file or a line
   is free if its unit is withheld, or has another dimension, as in `m = 3 kg`.
 - **A unit has no spaces in it,** as in `J/(kg*K)`. So `2 m/s * time` is a speed times `time`.
 - **A whole number with no unit is exact.** Any other, even `0.5`, is a measurement unless `exact`
-  comes before it. Every digit counts: `1200 m` has four, and `1.2e3 m` has two.
+  comes before it. Without a tolerance, every digit counts: `1200 m` has four, and `1.2e3 m` has two.
 - **Digits** come from the worst case, and not from counting significant figures. The worst case of
   every measurement is carried through, as the give or take, and an answer is written down to the
   finest digit that this couldn't move by 5 or more. That goes by the give or take before it's rounded
@@ -68,7 +70,45 @@ It exits with 0 if all is well, 1 if anything is withheld, 2 if a file or a line
   larger unit, such as `degC/min`, a scale stands for its degree. Only differences can be multiplied,
   so write `(T - exact 0 K)` for the T of the gas law.
 
+## Tolerances
+    shaft = 1 in +- 0.005 in       # +/- and ± mean the same
+    flow = 250 gal/min +- 2 %      # a hundredth of the figure's size, whether or not % is defined
+    bore = 25 mm [+0.021, -0]      # above, then below
+    run = 2 * (3/4 in +- 1/64)     # in a larger formula, it's alone in parentheses
+
+- **The numbers are exact** decimals or fractions, and only the figure may be negative. `+-` can't be
+  read anywhere else, but `a + -b` is a sum.
+- **The tolerance is the figure's range,** in place of half its last digit, and the digits go by it.
+  So `25 mm +- 0.02` is `25.00 mm`, and `25 mm +- 0` is exact.
+- **Its unit** may be any of the figure's dimension, and a scale stands for its degree, as in
+  `68 degF +- 2 K`. A bare tolerance is in the figure's unit, and `25 +- 0.02 mm` is `25 mm +- 0.02`.
+- **`%` is withheld on a temperature or anything dimensionless,** where it could mean two things.
+  Write `85 % +- 2`.
+- **An inexact answer that rests on a tolerance always shows its ends,** as in
+  `the truth is between 25.27 and 25.53 mm`.
+
+## Checks
+A check has the name of a calculation above it, `<=` or `>=`, and an exact decimal with any unit.
+It's printed among the answers, and changes none of them.
+
+    out/worksheet examples/units.txt examples/fit.txt
+
+That has the line `check gap >= 0.01 mm`, and begins:
+
+    check gap >= 0.01 mm: passes
+      the truth is between 0.019 and 0.053 mm
+
+- **It `passes`** if the whole exact range meets the limit, `fails` if none of it does, and otherwise
+  is `undecided`. Being equal meets the limit.
+- **The ends** are rounded outward as an answer's are, but with more places if it takes them to give
+  the same verdict. An exact value has `the value is 3 mm exactly` instead.
+- **The working** is that of an answer in the limit's unit. If that answer would be withheld, so is
+  the check, and it counts as a withheld calculation.
+
 ## Limits
+- **Each use of a measurement has its own worst case,** so a range can be wider than the measurements
+  allow, and that can leave a check undecided. Below `x = 5 m +- 1`, `y = x - x` is between -2 and
+  2 m, so `check y <= 1 m` is undecided, though y can only be 0.
 - **Rounding may cross absolute zero,** so `0.0 K -> degC` is `-273.2 degC`.
 - **Names that only look alike are separate units,** such as `°C` and the same with a Cyrillic С.
   Their definitions are never compared.
@@ -92,21 +132,23 @@ before the report is written as text. None of them says that a number is right.
 - A unit such as `J/(kg*K)` has the dimension that its parts give. It's refused just if a part is
   unknown or withheld, or a power doesn't fit in 64 bits.
 
-**Proved of every answer,** through all the lines that it rests on:
+**Proved of every answer and check,** through all the lines that it rests on:
 - Quantities with different dimensions are never added or subtracted. A product, a quotient or a
   power has the dimension that its parts give, and the requested unit has the answer's dimension.
+- A tolerance has its figure's dimension, or is in % of a figure that has a dimension and isn't a
+  temperature. It never makes a temperature a difference, or the reverse. Its size is only tested.
 - Two temperatures are never added, and one is never multiplied, divided, negated or subtracted from
   a difference. A temperature is only converted to a scale, and a difference never is.
-- No unit that goes into it is withheld, and it has a chain for each of them. What's in the chain is
-  only tested.
+- No unit that goes into it is withheld, even a tolerance's, and it has a chain for each of them.
+  What's in the chain is only tested.
 
 **Proved of refusals:**
 - A calculation that has both the name and the dimension of a usable unit is refused, and so is a
   line whose formula uses that calculation. Which reason is given is only tested.
 - A line that keeps the rules in src/kinds.stet is never refused for a dimension, a temperature
-  mix-up, a unit or a name, unless it uses a line that was refused. It can still be refused for a
-  divisor, for being below absolute zero, or for a power that's too large. That a whole line deserves
-  one of those three is only tested.
+  mix-up, a %, a unit or a name, unless it uses a line that was refused. It can still be refused for
+  a divisor, for being below absolute zero, or for a power that's too large. That a whole line
+  deserves one of those three is only tested.
 - A single product, quotient or power is refused only if it's of a temperature, a power doesn't fit,
   or the divisor's range includes zero.
 
@@ -114,12 +156,19 @@ before the report is written as text. None of them says that a number is right.
 weren't, the command would stop without printing any answer. It's proved that every answer comes
 from the function that makes this check.
 
+**Checked before a check's ends are written:** rounded at that place, they give the same verdict as
+the exact range. It's proved that they're only written at a place that passed. The verdict itself,
+and writing the figures, are only tested.
+
 **Only tested:**
 - On drawn worksheets, against a model with fractions of its own: the sizes and zeros of units, each
   answer's value and both ends of its range, the printed digits and give or take, and the two
-  figures for an answer that's outside its range. The printed chains, of answers and of
-  disagreements, are read back, and have to cite the right lines, multiply out and cancel down to
-  base units.
+  figures for an answer that's outside its range or rests on a tolerance. The printed chains, of
+  answers and of disagreements, are read back, and have to cite the right lines, multiply out and
+  cancel down to base units. The worksheets have tolerances of every form, in drawn units, so this
+  is what shows that none is narrowed.
+- On the same worksheets, with limits on or just beside the ends of their ranges: each check's
+  verdict and figures, that its working is an answer's, and that it changes no other line's output.
 - Both ends of a product's range, for every way that two values and their ranges can lie about zero,
   against the products of all the whole numbers in them.
 - No line is lost, whichever line breaks a file has, and a letter with two codes, such as µ or Ω,

@@ -176,6 +176,7 @@ test "scales disagree if only their zeros do" {
 
 const example_units: [u8] = embed "../examples/units.txt"
 const example_sheet: [u8] = embed "../examples/pump.txt"
+const example_checks: [u8] = embed "../examples/fit.txt"
 
 fn headlines_with_example_units(text: Str) -> List<Text> {
   file = parser.File { name: "f", text: "{example_units.utf8_lossy()}\n{text}" }
@@ -184,6 +185,9 @@ fn headlines_with_example_units(text: Str) -> List<Text> {
 
 expect headlines_with_example_units(example_sheet.utf8_lossy())
   == ["volume = 5.7e3 L", "rise = 26.5 delta degC", "heat = 87 kW"]
+
+expect headlines_with_example_units(example_checks.utf8_lossy())
+  == ["check gap >= 0.01 mm: passes", "check gap <= 0.06 mm: passes"]
 
 // The right-hand sides are the factors in NIST Special Publication 811.
 test headlines_with_example_units {

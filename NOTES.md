@@ -1,10 +1,11 @@
 # Notes
 
 ## Open questions
-- **Is a fraction's hint one of the figures of rule 12?** I took it that it isn't, since a check is
-  to have an answer's hint, and the exact fraction is beside it. So below `third = 1/3`,
-  `check third <= 0.3333333` fails, with `the value is 1/3 exactly (about 0.3333333)`, though the
-  hint alone would pass. The alternative is to add places to the hint, as to the ends of a range.
+- **What if I ask for more places than my measurements justify?** The ticket on places lets rounding
+  go past the give or take, and drop digits, but it doesn't lift rule 5. So I kept that rule:
+  `5.0 m -> m, 3 places` is `5.0 m`, as if no places were asked for, with one more line that says
+  why, and the exit code doesn't change. The alternatives are to withhold the answer, or to lift
+  rules 5 and 8 and print `5.000 m`.
 
 ## Rules that must always hold
 1. If I convert to another unit and back, I get exactly what I started with, before rounding.
@@ -14,17 +15,21 @@
 4. A temperature is never taken for a temperature difference, or a difference for a temperature.
 5. An answer never has a digit that my measurements could move by 5 or more.
 6. The factors that are shown multiply out to the conversion that was used.
-7. Rounding never moves an answer by more than its give or take.
+7. Rounding never moves an answer by more than its give or take, unless I asked for those places.
 8. A measurement with no tolerance, asked for in its own unit, comes back with just the digits that
-   I wrote.
+   I wrote, unless I ask for fewer places.
 9. A calculation never has both the name and the dimension of a unit that I can use, without my
    being told.
 10. If a printed answer is one that my measurements rule out, I'm shown two figures that the truth
-    lies between.
+    lies between. An exact answer that I've had rounded shows its exact value instead.
 11. A check never passes if a value that my measurements and tolerances allow would break its limit,
     and never fails if one would meet it.
-12. The figures printed under a check give the same verdict as the check.
+12. The figures printed under a check give the same verdict as the check. An exact fraction is such
+    a figure, and its hint isn't.
 13. A tolerance is never narrowed, whatever units it passes through.
+14. When an answer is given to the places that I asked for, no other figure with those places is
+    nearer its unrounded value.
+15. Asking for places changes no other line's value or verdict.
 
 ## Other rules
 - If any line can't be read, there are no answers, since that line might contradict another.
@@ -59,7 +64,9 @@
 - An answer rests on a tolerance even if that's zero, or is multiplied by zero.
 - A check's heading has the limit's digits as they were written, and single spaces. A limit can't be
   a fraction, and one with no unit is a plain number, even if it's 0.
-- A tie is rounded to the even digit. An exact answer isn't rounded, and may be a fraction.
+- A tie is rounded to the even digit. Unless places are asked for, an exact answer isn't rounded,
+  and may be a fraction.
+- A count of places is only digits, so `02` is 2, and `2.0`, `2e0` and `+2` can't be read.
 - An answer's working lists lines only as far back as earlier answers, but has all of its factors.
   A check doesn't count as an earlier answer.
 - A power has to fit in 64 bits, and parentheses and minus signs can be nested 999 deep.

@@ -2,6 +2,7 @@
 import ./arithmetic { Arithmetic, Fraction }
 import ./estimate { Estimate }
 import ./limit { Limit }
+import ./syntax { Places }
 
 const max_leading_zeros = 6  // A smaller number is written with an exponent.
 const hint_digits = 7        // How much is shown of a decimal that never ends.
@@ -27,6 +28,11 @@ pub fn justified(estimate: Estimate) -> Text {
 
   step = Arithmetic.divide(estimate.margin(), Fraction.whole(5))
   rounded(estimate.value, Arithmetic.first_place(step) + 1)
+}
+
+// Writes the nearest figure that has this many places, however large or small it is.
+pub fn to_places(number: Fraction, places: Places) -> Text {
+  without_exponent(Arithmetic.round_to_nearest(in_steps(number, -places)).text(), places)
 }
 
 // Writes a margin with two digits, rounded up so that it's never understated.
@@ -98,16 +104,26 @@ fn step_at(place: Int) -> Fraction { Arithmetic.power(Fraction.whole(10), place)
 // Writes a whole number of steps of 10^place. The last digit written is always at that place, so
 // 5700 to the nearest hundred is 5.7e3, and a worksheet reads it back with the same precision.
 fn written(steps: Fraction, place: Int) -> Text {
-  sign = if steps.is_negative() { "-" } else { "" }
-  digits = steps.text().trim_prefix("-")
-  if place == 0 { return "{sign}{digits}" }
-
+  whole = steps.text()
+  (sign, digits) = sign_and_digits(whole)
   first_place = place + digits.size - 1
   if place > 0 or first_place < -max_leading_zeros {
     point = if digits.size > 1 { "." } else { "" }
     return "{sign}{digits[..1]}{point}{digits[1..]}e{first_place}"
   }
 
-  padded = digits.pad_start(1 - place, '0')
-  "{sign}{padded[..padded.size + place]}.{padded[padded.size + place..]}"
+  without_exponent(whole, -place)
+}
+
+// Moves a whole number's point to the left, so "-5" with 2 places is -0.05.
+fn without_exponent(whole: Str, places: Size) -> Text {
+  if places == 0 { return whole }
+
+  (sign, digits) = sign_and_digits(whole)
+  padded = digits.pad_start(places + 1, '0')
+  "{sign}{padded[..padded.size - places]}.{padded[padded.size - places..]}"
+}
+
+fn sign_and_digits(whole: Str) -> (Str, Str) {
+  if whole.strip_prefix("-") is some(digits) { ("-", digits) } else { ("", whole) }
 }

@@ -56,6 +56,27 @@ test in_full {
   -1, 30       => "-1/30 m (about -0.03333333)"
 }
 
+fn with_places(number: Str, places: Places) -> Text {
+  to_places(Arithmetic.read_decimal(number), places)
+}
+
+test with_places {
+  "25.4", 3    => "25.400"
+  "0.125", 2   => "0.12"
+  "0.135", 2   => "0.14"
+  "-2.5", 0    => "-2"
+  "-3.5", 0    => "-4"
+  "1.3496", 1  => "1.3"
+  "9.995", 2   => "10.00"
+  "-0.006", 2  => "-0.01"
+  "-0.005", 2  => "0.00"
+  "-0.5", 0    => "0"
+  "1.26e-7", 8 => "0.00000013"
+  "0", 20      => "0.00000000000000000000"
+  "2/3", 20    => "0.66666666666666666667"
+  "1e25", 0    => "10000000000000000000000000"
+}
+
 test "a margin is rounded up" {
   expect margin(ratio(1, 20)) == "0.050"
   expect margin(ratio(1, 3)) == "0.34"

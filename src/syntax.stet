@@ -104,6 +104,11 @@ pub table Comparison | symbol: Str {
   at_least           | ">="
 }
 
+pub const max_places = 20
+
+// How many digits an answer is to have after its point.
+pub type Places = Int where 0 <= it <= max_places
+
 // A calculation that requests a unit is an answer, and the others are steps on the way to one.
 pub data Calculation { role: Role, expression: Expression, requested: Unit?, line: Line }
   where role is :named(_) or requested is not none

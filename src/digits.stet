@@ -26,8 +26,16 @@ pub fn exactly_with_hint(number: Fraction, suffix: Str) -> Text {
 pub fn justified(estimate: Estimate) -> Text {
   require not estimate.is_exact()
 
-  step = Arithmetic.divide(estimate.margin(), Fraction.whole(5))
-  rounded(estimate.value, Arithmetic.first_place(step) + 1)
+  rounded(estimate.value, finest_place(estimate))
+}
+
+// Whether a value with this many places has no digit that its margin could move by 5 or more.
+pub fn justifies(estimate: Estimate, places: Places) -> Bool {
+  estimate.is_exact() or finest_place(estimate) <= -places
+}
+
+fn finest_place(estimate: Estimate) -> Int {
+  Arithmetic.first_place(Arithmetic.divide(estimate.margin(), Fraction.whole(5))) + 1
 }
 
 // Writes the nearest figure that has this many places, however large or small it is.

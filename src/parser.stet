@@ -3,8 +3,8 @@ import scan { Scanner }
 import unicode
 import ./expressions
 import ./syntax {
-  Calculation, Check, Comparison, Definition, FixedPoint, Line, Meaning, Number, Ratio, Scale, Unit,
-  Worksheet,
+  Calculation, Check, Comparison, Definition, FixedPoint, Line, Meaning, Number, Places, Ratio,
+  Scale, Unit, Worksheet, max_places,
 }
 import ./tokens
 
@@ -71,7 +71,27 @@ fn read_calculation(edit input: Scanner, name: Str, line: Line) -> Calculation {
 
   expression = expressions.read_formula(edit input)
   requested = if input.eat_token("->") { some(tokens.read_unit(edit input)) } else { none }
-  Calculation { role: :named(name), expression, requested, line }
+  has_places = requested is not none and input.eat_token(",")
+  places = if has_places { some(read_places(edit input)) } else { none }
+  Calculation { role: :named(name), expression, requested, places, line }
+}
+
+// Reads "2 places".
+fn read_places(edit input: Scanner) -> Places {
+  _ = input.skip_to_token()
+  bad_count = input.error("expected a whole number of places, from 0 to {max_places}")
+  if not tokens.number_is_next(input) { fail bad_count }
+
+  count = tokens.read_number(edit input).text.to_int() else fail bad_count
+  places = Places.of(count) else fail bad_count
+
+  _ = input.skip_to_token()
+  start = input.offset()
+  if tokens.eat_name(edit input) is not "places" | "place" {
+    fail input.error_at(start, "expected `places` or `place`")
+  }
+
+  places
 }
 
 // Reads "gap >= 0.01 mm".

@@ -109,3 +109,36 @@ test "a check that can't be read says why" {
   expect complaint("check x <= 3 m {each("+- 1", "-> ft")}")
     == "f:1:16: expected the end of the line"
 }
+
+test "an answer may ask for 0 to 20 places, with either word" {
+  (count, word) = (each(0..21), each("place", "places"))
+  expect parse_text("x = 1/3 -> 1, {count} {word}").calculations[0].places == count
+}
+
+fn unit_and_places(text: Str) -> (Text?, Places?) {
+  calculation = parse_text(text).calculations[0]
+  (calculation.requested?.text, calculation.places)
+}
+
+test unit_and_places {
+  "x = y -> m"                          => ("m", none)
+  "x = y->m^2,2places"                  => ("m^2", 2)
+  "x = y -> delta K , 02 places # note" => ("delta K", 2)
+  "x = 2 m [+1, -0] -> m, 1 place"      => ("m", 1)
+  "places = place -> places, 3 places"  => ("places", 3)
+}
+
+test "places that can't be read say why" {
+  count = each("21", "-1", "-0", "+2", "2.", "2.0", ".5", "2e0", "two", "", "99999999999999999999")
+  expect complaint("x = y -> m, {count} places".replace("  ", " "))
+    == "f:1:13: expected a whole number of places, from 0 to 20"
+  expect complaint("x = y -> m, 2 {each("", "digits", "Places", "placess")}")
+    == "f:1:15: expected `places` or `place`"
+  expect complaint("x = y -> m, 4/2 places") == "f:1:14: expected `places` or `place`"
+}
+
+test "places come only once, and only after a requested unit" {
+  expect complaint("x = y -> m, 2 places, 1 place") == "f:1:21: expected the end of the line"
+  expect complaint("x = 5.00 m, 1 place") == "f:1:11: expected the end of the line"
+  expect complaint("check x <= 3 m, 1 place") == "f:1:15: expected the end of the line"
+}

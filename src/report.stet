@@ -4,7 +4,7 @@ import ./digits
 import ./dimension { Dimension }
 import ./limit { Limit, Verdict }
 import ./sheet { Answer, Refusal, Row }
-import ./syntax { Calculation, Check, Line, Worksheet }
+import ./syntax { Calculation, Check, Line, Places, Worksheet }
 import ./units { Chain, Link, Measure, Problem, Units }
 import ./working { Working }
 
@@ -66,7 +66,8 @@ fn row_block(row: Row) -> Text? {
   (title, line) = (title_of(row.calculation), row.calculation.line)
   match (row.outcome, row.calculation.role) {
     (:step, _) => none
-    (:answer(answer), :named(_)) => "{title} = {headline(answer)}\n{working_lines(answer.working)}"
+    (:answer(answer), :named(_)) =>
+      "{title} = {answer_lines(answer, row.calculation.places)}\n{working_lines(answer.working)}"
     (:answer(answer), :check(check)) =>
       "{title}: {verdict_lines(check, answer)}\n{working_lines(answer.working)}"
     (:refused(refusal), _) => "{title} is withheld: {explained(refusal)}\n  {cited(line)}\n"
@@ -91,13 +92,30 @@ fn working_lines(working: Working) -> Text {
   lines.join("") + chains.join("")
 }
 
-fn headline(answer: Answer) -> Text {
+fn answer_lines(answer: Answer, asked: Places?) -> Text {
+  places = asked else return headline(answer)
   (reading, unit) = (answer.reading, suffix(answer.unit.text))
-  if reading.is_exact() { return exact_value(answer) }
+  if not digits.justifies(reading, places) {
+    reason = "its measurements don't justify that many digits"
+    return "{headline(answer)}\n  not given to {places.with_noun("place", "places")}: {reason}"
+  }
 
+  rounded = digits.to_places(reading.value, places)
+  if not reading.is_exact() { return inexact_lines(answer, rounded) }
+  if Arithmetic.read_decimal(rounded) == reading.value { return "{rounded}{unit} exactly" }
+  "{rounded}{unit}\n  before rounding: {exact_value(answer)}"
+}
+
+// Gives an answer with all the digits that its measurements justify.
+fn headline(answer: Answer) -> Text {
+  if answer.reading.is_exact() { return exact_value(answer) }
+  inexact_lines(answer, digits.justified(answer.reading))
+}
+
+fn inexact_lines(answer: Answer, rounded: Str) -> Text {
+  (reading, unit) = (answer.reading, suffix(answer.unit.text))
   unrounded = digits.exactly_with_hint(reading.value, unit)
   margin = digits.margin(reading.margin())
-  rounded = digits.justified(reading)
   lines = "{rounded}{unit}\n  before rounding: {unrounded}, give or take {margin}{unit}"
 
   // The margin is the longer side of the range, so rounding can still cross the shorter side.

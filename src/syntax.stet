@@ -110,8 +110,13 @@ pub const max_places = 20
 pub type Places = Int where 0 <= it <= max_places
 
 // A calculation that requests a unit is an answer, and the others are steps on the way to one.
-pub data Calculation { role: Role, expression: Expression, requested: Unit?, line: Line }
-  where role is :named(_) or requested is not none
+pub data Calculation {
+  role: Role,
+  expression: Expression,
+  requested: Unit?,
+  places: Places? = none,  // Only the report uses this, so later lines get the unrounded value.
+  line: Line,
+} where role is :named(_) or requested is not none
 
 // A check is worked out as an answer whose formula is the name that it checks, and whose requested
 // unit is its limit's. It has no name of its own, so no other line can use it.

@@ -186,11 +186,30 @@ pub fn Amount.lowest_and_highest(self) -> List<Rational> {
   [sorted[0], sorted[sorted.size - 1]]
 }
 
-pub data ModelLine { name: Text, formula: Formula, requested: TrueUnit? }
+// Whether no corner is as far from the value as 5 in the last of this many places.
+pub fn Amount.justifies(self, places: Int, unit: TrueUnit) -> Bool {
+  (value, too_far) = (unit.reading_of(@value), Rational(5).times(ten_to_the(-places)))
+  @corners.all(corner => unit.reading_of(corner).distance(value).is_less(too_far))
+}
+
+pub data ModelLine { name: Text, formula: Formula, requested: TrueUnit?, places: Int? = none }
 
 pub fn ModelLine.text(self) -> Text {
   unit = @requested else return "{@name} = {@formula.text}"
-  "{@name} = {@formula.text} -> {unit.text()}"
+  rounding = if @places is some(count) { ", {count} places" } else { "" }
+  "{@name} = {@formula.text} -> {unit.text()}{rounding}"
+}
+
+// Makes an answer ask for places: often the most that it justifies, or one more or one fewer.
+pub fn ModelLine.with_places(self, edit rng: random.Rng) -> ModelLine {
+  unit = @requested else return self
+  var places = rng.below(21)
+  if @formula.amount is some(amount) and rng.below(4) > 0 {
+    while places > 0 and not amount.justifies(places, unit) { places -= 1 }
+    places = (places + rng.below(3) - 1).clamp(0, 20)
+  }
+
+  ModelLine { ..self, places }
 }
 
 pub data ModelSheet { drawn: World, lines: List<ModelLine> = [] }

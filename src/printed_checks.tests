@@ -136,3 +136,23 @@ test "a check has the working of an answer, and changes no other line's output" 
       == as_answers[at].cut_text(" is withheld: ").1?.cut('\n').0
   }
 }
+
+test "asking for places changes no other line's output, except where that line is cited" (
+  plans: Plans,
+  last: Plan,
+  seed: u64,
+) {
+  var sheet = ModelSheet(plans, last, seed), rng = random.new(seed)
+  checks = checks_for(sheet, seed).map(check => check.text())
+  at = sheet.lines.find_where(line => line.requested is not none)
+    else panic("the last is an answer")
+  plain = sheet.lines[at]
+  before = blocks_with(sheet, checks)
+
+  sheet.lines[at] = plain.with_places(edit rng)
+  after =
+    blocks_with(sheet, checks).map(block => block.replace(sheet.lines[at].text(), plain.text()))
+  own = "{plain.name} = "
+  expect after.filter(block => not block.starts_with(own))
+    == before.filter(block => not block.starts_with(own))
+}

@@ -93,6 +93,14 @@ fn working_lines(working: Working) -> Text {
 }
 
 fn answer_lines(answer: Answer, asked: Places?) -> Text {
+  // It's the unrounded value that's rounded, and never to places that weren't found to be
+  // justified.
+  claim before digits.to_places(number, count) {
+    number == answer.reading.value
+      and asked == count
+      and digits.justifies(answer.reading, count) returned true
+  }
+
   places = asked else return headline(answer)
   (reading, unit) = (answer.reading, suffix(answer.unit.text))
   if not digits.justifies(reading, places) {

@@ -61,7 +61,7 @@ the output couldn't be written, and 4 if nothing is withheld but a check fails o
   up for display: 0.496 keeps tenths, and 0.5 doesn't. Later lines use the unrounded value.
 - **The last digit can be out by just under 5.5:** less than 5 from the measurements, and at most a
   half from rounding. So `23.9 degC` is less than 0.55 degC from the truth. Rounding never moves an
-  answer by more than its give or take.
+  answer by more than its give or take, unless you ask for places.
 - **An answer that's rounded outside its range** has a line after "before rounding" that says so.
   `(1 ft)^3 -> m^3` is `0.0 m^3`, with `the truth is between 0.003 and 0.096 m^3`. Those are the ends
   of the worst case, rounded outward to the last place of the give or take. An answer on an end is
@@ -87,6 +87,28 @@ the output couldn't be written, and 4 if nothing is withheld but a check fails o
 - **An inexact answer that rests on a tolerance always shows its ends,** as in
   `the truth is between 25.27 and 25.53 mm`.
 
+## Places
+After a requested unit may come a comma, a whole number from 0 to 20, and `places` or `place`. A
+check can't have them, and nor can a line without `->`.
+
+    total = exact 3.75 USD/lb * exact 1200 kg -> USD, 2 places
+
+That answer begins:
+
+    total = 9920.80 USD
+      before rounding: 450000000000/45359237 USD exactly (about 9920.802)
+
+- **It's rounded once,** from its unrounded value, and a tie goes to the even digit. It has no
+  exponent, and no minus sign if it comes to zero. Later lines and checks use the unrounded value.
+- **An exact answer that the rounding leaves equal** is still exact, as in `25.400 mm exactly`.
+- **An inexact answer** has its usual lines, and "rounded outside its range" goes by the figure
+  that's printed. The rounding may drop digits that you wrote.
+- **You never get more places than your measurements justify.** If they could move the last of those
+  digits by 5 or more, the answer is written as if you hadn't asked. So `5.0 m -> m, 3 places` is
+  `5.0 m`, with `not given to 3 places: its measurements don't justify that many digits` above its
+  working. That doesn't change the exit code. Write `exact` before a figure that isn't a measurement,
+  such as a price.
+
 ## Checks
 A check has the name of a calculation above it, `<=` or `>=`, and an exact decimal with any unit.
 It's printed among the answers, and changes none of them.
@@ -102,6 +124,8 @@ That has the line `check gap >= 0.01 mm`, and begins:
   is `undecided`. Being equal meets the limit.
 - **The ends** are rounded outward as an answer's are, but with more places if it takes them to give
   the same verdict. An exact value has `the value is 3 mm exactly` instead.
+- **An exact fraction is the figure that gives the verdict,** and its hint is only a rough size. So
+  `check third <= 0.3333333` fails, with `the value is 1/3 exactly (about 0.3333333)`.
 - **The working** is that of an answer in the limit's unit. If that answer would be withheld, so is
   the check, and it counts as a withheld calculation.
 
@@ -160,6 +184,10 @@ from the function that makes this check.
 the exact range. It's proved that they're only written at a place that passed. The verdict itself,
 and writing the figures, are only tested.
 
+**Checked before an answer is given to your places:** its measurements justify them. It's proved that
+it's only rounded to a count that you asked for and that passed, and from its unrounded value. Which
+counts pass, and the rounding itself, are only tested.
+
 **Only tested:**
 - On drawn worksheets, against a model with fractions of its own: the sizes and zeros of units, each
   answer's value and both ends of its range, the printed digits and give or take, and the two
@@ -169,6 +197,9 @@ and writing the figures, are only tested.
   is what shows that none is narrowed.
 - On the same worksheets, with limits on or just beside the ends of their ranges: each check's
   verdict and figures, that its working is an answer's, and that it changes no other line's output.
+- On the same worksheets, with places on or beside the most that are justified: that an answer has
+  them just if they are, that no other figure with those places is nearer, and that no other line's
+  value or verdict changes. Ties, and values just beside them, have a test of their own.
 - Both ends of a product's range, for every way that two values and their ranges can lie about zero,
   against the products of all the whole numbers in them.
 - No line is lost, whichever line breaks a file has, and a letter with two codes, such as µ or Ω,

@@ -141,59 +141,63 @@ That has the line `check gap >= 0.01 mm`, and begins:
   interrupted.
 
 ## What's proved, checked and tested
-The proofs hold whatever Python returns. They begin with the worksheet as it was read, and end
-before the report is written as text. None of them says that a number is right.
+The proofs are about dimensions, temperatures and what's withheld, and they hold whatever Python
+returns. None of them says that a number is right. These jobs are only tested:
+- Reading the worksheet, which includes finding every line, telling which names are the same, and
+  listing the units that a definition names.
+- All of the arithmetic, such as a unit's size, the factors in a chain, a range or a verdict.
+- Printing the report, and choosing the exit code.
 
 **Proved of the definitions:**
-- No disagreement goes unnoticed. A unit is withheld unless each of its definitions, even a built-in
-  one, was worked out and came to exactly the same size, dimension and zero. Working out a size or a
-  zero is only tested. So are finding every line of a file, and telling which names are the same.
-- A unit that isn't withheld has the dimension that its definitions say, and is a temperature scale
-  just if they say so.
-- A disagreement has two chains, which begin at its two definitions and come to different results.
-- The withheld units are just those with a definition at fault, and all that rest on them. Each
-  fault has a cause, but that's only tested for a scale that doesn't rise or a power that's too large.
-- A unit such as `J/(kg*K)` has the dimension that its parts give. It's refused just if a part is
-  unknown or withheld, or a power doesn't fit in 64 bits.
+- A unit is withheld unless all of its definitions, even a built-in one, come to exactly the same
+  size, dimension and zero.
+- A unit that isn't withheld has the dimension that its definitions say. It's a temperature scale if
+  they say so, and otherwise isn't.
+- When two definitions are said to disagree, their results differ, and each begins a chain.
+- The withheld units are those with a faulty definition and all that rest on them, and no others.
+  Each fault is a real one, but that's only tested for a scale that doesn't rise or a power that's
+  too large.
+- A unit such as `J/(kg*K)` has the dimension that its parts give. It can be used unless a part is
+  unknown or withheld, a power doesn't fit in 64 bits, or a part could be taken for a calculation.
 
 **Proved of every answer and check,** through all the lines that it rests on:
 - Quantities with different dimensions are never added or subtracted. A product, a quotient or a
   power has the dimension that its parts give, and the requested unit has the answer's dimension.
-- A tolerance has its figure's dimension, or is in % of a figure that has a dimension and isn't a
-  temperature. It never makes a temperature a difference, or the reverse. Its size is only tested.
+- A tolerance has its figure's dimension, or is in %. It's never in % of a temperature or of anything
+  dimensionless, and it never turns a temperature into a difference, or the reverse.
 - Two temperatures are never added, and one is never multiplied, divided, negated or subtracted from
-  a difference. A temperature is only converted to a scale, and a difference never is.
-- No unit that goes into it is withheld, even a tolerance's, and it has a chain for each of them.
-  What's in the chain is only tested.
+  a difference. A temperature is never given as a difference, or a difference as a temperature.
+- No unit that goes into it is withheld, even a tolerance's, and each of those units has a chain.
 
-**Proved of refusals:**
-- A calculation that has both the name and the dimension of a usable unit is refused, and so is a
-  line whose formula uses that calculation. Which reason is given is only tested.
-- A line that keeps the rules in src/kinds.stet is never refused for a dimension, a temperature
-  mix-up, a %, a unit or a name, unless it uses a line that was refused. It can still be refused for
-  a divisor, for being below absolute zero, or for a power that's too large. That a whole line
-  deserves one of those three is only tested.
+**Proved of withheld calculations:**
+- A calculation that has both the name and the dimension of a usable unit is withheld, and so is a
+  line whose formula uses it.
+- A line that keeps the rules for names, units, dimensions, temperatures and tolerances is only
+  withheld for one of four reasons: a divisor that could be zero, a temperature below absolute zero,
+  a power that's too large, or a withheld line above it. Those rules are in src/kinds.stet.
 - A single product, quotient or power is refused only if it's of a temperature, a power doesn't fit,
   or the divisor's range includes zero.
+- For a whole line, it's only tested that the reason given is true, even if it's one of those four.
+  So it's only tested that the line really uses the withheld line that's blamed.
 
-**Checked on every conversion:** the answer, converted back, is exactly the starting value. If it
-weren't, the command would stop without printing any answer. It's proved that every answer comes
-from the function that makes this check.
+**Checked each time that it runs:**
+- **An answer, converted back, is exactly the starting value.** If it weren't, the command would stop
+  without printing any answer. It's proved that every answer comes from a conversion that was checked.
+  That it converted the right value, by the right factor, is only tested.
+- **The two figures under a check give the same verdict as the exact range.** It's proved that the
+  code which picks their last place only uses one that passed this test. That the report calls it,
+  with the check's own range and limit, is only tested.
+- **Your measurements justify the places that you're given.** It's proved that rounding to places
+  starts from the unrounded value, and only happens once that count has passed this test. It's only
+  tested that the right counts pass, that you then get your places, and that the figure is the
+  nearest one.
 
-**Checked before a check's ends are written:** rounded at that place, they give the same verdict as
-the exact range. It's proved that they're only written at a place that passed. The verdict itself,
-and writing the figures, are only tested.
-
-**Checked before an answer is given to your places:** its measurements justify them. It's proved that
-it's only rounded to a count that you asked for and that passed, and from its unrounded value. Which
-counts pass, and the rounding itself, are only tested.
-
-**Only tested:**
-- On drawn worksheets, against a model with fractions of its own: the sizes and zeros of units, each
+**How the rest is tested:**
+- On random worksheets, against a model with fractions of its own: the sizes and zeros of units, each
   answer's value and both ends of its range, the printed digits and give or take, and the two
   figures for an answer that's outside its range or rests on a tolerance. The printed chains, of
   answers and of disagreements, are read back, and have to cite the right lines, multiply out and
-  cancel down to base units. The worksheets have tolerances of every form, in drawn units, so this
+  cancel down to base units. The worksheets have tolerances of every form, in random units, so this
   is what shows that none is narrowed.
 - On the same worksheets, with limits on or just beside the ends of their ranges: each check's
   verdict and figures, that its working is an answer's, and that it changes no other line's output.

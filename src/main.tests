@@ -959,3 +959,46 @@ test "too many places can't be read, and nor can places with no requested unit" 
     expect run_command("sheet") == CommandResult { exit_code: 2, stderr: "sheet:2:{message}\n" }
   })
 }
+
+fn expect_unreadable(sheet: Str, message: Str) {
+  with_tool(() => {
+    write_file("sheet", sheet)
+    expect run_command("sheet") == CommandResult { exit_code: 2, stderr: "{message}\n" }
+  })
+}
+
+test "a tolerance that's copied without its brackets isn't added up" with scenarios {
+  advice = "use brackets for a tolerance, as in 25 [+2, -1], or a space after the sign for a sum"
+  expect_unreadable(
+    "unit mm = 0.001 m\nbore = 25.000 mm +0.021 mm -0.000 mm\ncheck bore >= 25.01 mm\n",
+    "sheet:2:18: {advice}",
+  )
+  expect_unreadable("bore = 25 +0.021/-0.013 -> 1\n", "sheet:1:11: {advice}")
+  expect_unreadable("a = 25 - 1 -> 1\nb = 2 * (a -.013) -> 1\n", "sheet:2:12: {advice}")
+}
+
+test "a sum that isn't spaced like a tolerance is still a sum" with scenarios {
+  sheet = """
+    a = 5 - 1 -> 1
+    b = 5-2 -> 1
+    c = a -b -> 1
+    d = a + -1 * -2 ->1
+    """
+  expect_answers(sheet, """
+    a = 4 exactly
+      sheet:1: a = 5 - 1 -> 1
+
+    b = 3 exactly
+      sheet:2: b = 5-2 -> 1
+
+    c = 1 exactly
+      sheet:1: a = 5 - 1 -> 1
+      sheet:2: b = 5-2 -> 1
+      sheet:3: c = a -b -> 1
+
+    d = 6 exactly
+      sheet:1: a = 5 - 1 -> 1
+      sheet:4: d = a + -1 * -2 ->1
+
+    """)
+}

@@ -127,3 +127,41 @@ test "brackets that could be misread are refused" {
     == "write the figure's unit before tolerances in different units"
   expect reading_of("2 * 25 mm [+2, -1]") == reading_of("2 * 25 mm +- 2")
 }
+
+// On a drawing, each side of a tolerance stands apart from the figure, with its sign on its number.
+test "a sum is refused just if it's spaced as a drawing's tolerance is, wherever it stands" {
+  left = each("25", "25.", "2e1", "25 mm", "25 m^-2", "exact 1/2", "a", "a^2", "(a)", "-a * b")
+  (right, is_number) = each(
+    ("1", true),
+    (".021 mm", true),
+    ("0e0", true),
+    ("0.021/-0.013", true),
+    ("1/s", true),
+    ("(1)", false),
+    ("b1", false),
+    ("exact 1", false),
+  )
+  place = each("SUM", "2 * (SUM)", "c - SUM + d", "SUM ->1")
+  for sign in ["+", "-"] {
+    spaced = reading_of(place.replace("SUM", "{left} {sign} {right}"))
+    expect spaced.contains(if sign == "+" { " add " } else { " subtract " })
+
+    for before in ["", " ", "\t", "  "] {
+      for after in ["", " ", "\t"] {
+        found = reading_of(place.replace("SUM", "{left}{before}{sign}{after}{right}"))
+        if is_number and before != "" and after == "" {
+          expect found.starts_with("use brackets for a tolerance")
+        } else {
+          expect found == spaced
+        }
+      }
+    }
+  }
+}
+
+test "a sign that doesn't add or subtract may have a space before it and a number after it" {
+  expect reading_of("a + -1 * -2 / -.5") == "(a add (-(1/1[1]) multiply -(2/1[1]) divide ~-.5[1]))"
+  expect reading_of(" -1 - -a^ -2") == "(-(1/1[1]) subtract -((a)^-2))"
+  expect reading_of("exact -1") == "-1/1[1]"
+  expect reading_of("5 [ +1, -2]") == reading_of("5[+1,-2]")
+}

@@ -30,6 +30,8 @@
 14. When an answer is given to the places that I asked for, no other figure with those places is
     nearer its unrounded value.
 15. Asking for places changes no other line's value or verdict.
+16. A tolerance in a doubtful form never gives an answer or a verdict. Those forms are:
+    - a sign that would add or subtract, with white space before it and a number straight after it.
 
 ## Other rules
 - If any line can't be read, there are no answers, since that line might contradict another.

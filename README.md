@@ -78,6 +78,9 @@ the output couldn't be written, and 4 if nothing is withheld but a check fails o
 
 - **The numbers are exact** decimals or fractions, and only the figure may be negative. `+-` can't be
   read anywhere else, but `a + -b` is a sum.
+- **Two sides need their brackets.** A line can't be read if a `+` or `-` that would add or subtract
+  has white space before it and a number straight after it, as in `25 mm +0.021 mm -0.000 mm` or
+  `a -1`. For a sum, write `a - 1` or `a-1`.
 - **The tolerance is the figure's range,** in place of half its last digit, and the digits go by it.
   So `25 mm +- 0.02` is `25.00 mm`, and `25 mm +- 0` is exact.
 - **Its unit** may be any of the figure's dimension, and a scale stands for its degree, as in
@@ -133,6 +136,8 @@ That has the line `check gap >= 0.01 mm`, and begins:
 - **Each use of a measurement has its own worst case,** so a range can be wider than the measurements
   allow, and that can leave a check undecided. Below `x = 5 m +- 1`, `y = x - x` is between -2 and
   2 m, so `check y <= 1 m` is undecided, though y can only be 0.
+- **A tolerance with no brackets and no spaces is a sum,** so `25+0.021-0.013` is 25.008. So is one
+  with a space after each sign.
 - **Rounding may cross absolute zero,** so `0.0 K -> degC` is `-273.2 degC`.
 - **Names that only look alike are separate units,** such as `°C` and the same with a Cyrillic С.
   Their definitions are never compared.

@@ -22,6 +22,7 @@ fn read_sum(edit input: Scanner) -> Expression {
   first = read_product(edit input)
   var steps = List<(Operator, Expression)>()
   while input.skip_to_token() is some('+' | '-') and not input.rest.starts_with("->") {
+    tolerances.refuse_loose_side(input)
     operator: Operator = if input.next() == '+' { :add } else { :subtract }
     steps.push((operator, read_product(edit input)))
   }

@@ -17,6 +17,18 @@ pub fn refuse_next(edit input: Scanner) {
   }
 }
 
+// The sign that's next would add or subtract. But on a drawing, 25 +0.021 -0.013 isn't a sum.
+pub fn refuse_loose_side(input: Scanner) {
+  follows_space = input.text_since(0).bytes.last() is some(byte) and byte.is_space()
+  var ahead = copy input
+  _ = ahead.next()
+  if follows_space and tokens.number_is_next(ahead) {
+    fail input.error(
+      "use brackets for a tolerance, as in 25 [+2, -1], or a space after the sign for a sum"
+    )
+  }
+}
+
 // This doesn't read the figure as a fraction, since 1/0 with no tolerance is a division.
 pub fn figure_is_next(input: Scanner) -> Bool {
   var ahead = copy input

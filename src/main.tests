@@ -1002,3 +1002,49 @@ test "a sum that isn't spaced like a tolerance is still a sum" with scenarios {
 
     """)
 }
+
+test "a unit at the end of the brackets isn't taken for one side's alone" with scenarios {
+  expect_unreadable(
+    "unit V = kg*m^2/(s^3*A)\nsupply = 230 V [+10, -15 %]\ncheck supply <= 250 V\n",
+    "sheet:2:16: write a unit on both sides of this tolerance",
+  )
+}
+
+test "a side needs no unit if it's zero, or the other side has the figure's" with scenarios {
+  sheet = """
+    unit mm = 0.001 m
+    a = 230 m [+10 %, -15 %]
+    check a <= 250 m
+    b = 25 m [+21 mm, -0] -> m
+    c = 25 m [+0.2, -0.1 m] -> m
+    d = 25 [+0.2, -0.1 m] -> m
+    """
+  expect_unmet(
+    sheet,
+    "1 check",
+    """
+      check a <= 250 m: undecided
+        the truth is between 195 and 253 m
+        sheet:2: a = 230 m [+10 %, -15 %]
+        sheet:3: check a <= 250 m
+
+      b = 25.00 m
+        before rounding: 25 m, give or take 0.021 m
+        the truth is between 25.000 and 25.021 m
+        sheet:4: b = 25 m [+21 mm, -0] -> m
+        1 mm = 0.001 m
+          * 0.001  sheet:1: unit mm = 0.001 m
+
+      c = 25.0 m
+        before rounding: 25 m, give or take 0.20 m
+        the truth is between 24.90 and 25.20 m
+        sheet:5: c = 25 m [+0.2, -0.1 m] -> m
+
+      d = 25.0 m
+        before rounding: 25 m, give or take 0.20 m
+        the truth is between 24.90 and 25.20 m
+        sheet:6: d = 25 [+0.2, -0.1 m] -> m
+
+      """,
+  )
+}

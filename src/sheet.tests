@@ -217,3 +217,31 @@ test "% is refused on a temperature or anything dimensionless" {
     == :refused(:mismatch(:ambiguous_percent))
   expect last_outcome("x = 85 {tolerance}") == :refused(:mismatch(:ambiguous_percent))
 }
+
+// A reader may take a bare side to be in the figure's unit, or in the other side's.
+test "brackets with one bare side are read just if both ways to take them give the same range" {
+  (own, unit) = each(
+    ("m", each("m", "(m)", "ft", "%", "m*ft/m")),
+    ("m/d", each("m/d", "1/d*m", "m*d^-1", "m/s", "ft/d", "%")),
+    ("m^2", each("m*m", "m*ft")),
+    ("F", each("F", "delta F", "K", "delta K")),
+    ("delta F", each("F", "K", "%")),
+    ("\u{b5}m", each("\u{3bc}m", "m")),
+  )
+  (bare, other) = (each("10", "0.01", "1/64", "0", "0.00", "0e3", "0/4"), each("15", "0"))
+  brackets = each("[+{bare}SIDE, -{other} {unit}]", "[+{other} {unit}, -{bare}SIDE]")
+  sheet = """
+    scale F: -459.67 = 0 K, 32 = 273.15 K
+    unit \u{b5}m = 1e-6 m
+    x = 230 {own} {brackets} -> {own}
+    """
+  ranges = [own, unit].map(each => last_range(sheet.replace("SIDE", " {each}")))
+  expect not ranges.has("no answer")
+
+  found = last_range(sheet.replace("SIDE", "")) catch e { e.messages.join("\n") }
+  if ranges[0] == ranges[1] {
+    expect found == ranges[0]
+  } else {
+    expect found.ends_with(": write a unit on both sides of this tolerance")
+  }
+}

@@ -32,6 +32,8 @@
 15. Asking for places changes no other line's value or verdict.
 16. A tolerance in a doubtful form never gives an answer or a verdict. Those forms are:
     - a sign that would add or subtract, with white space before it and a number straight after it.
+    - brackets after a figure's own unit, where one side has no unit and isn't zero, and the other
+      has a unit that isn't the figure's.
 
 ## Other rules
 - If any line can't be read, there are no answers, since that line might contradict another.
@@ -60,6 +62,9 @@
 - `exact 5 m +- 1` can't be read. Nor can brackets without both signs, or with a unit after them.
 - A figure with no unit takes the one in its brackets, so `25 [+0.021 mm, -0]` is 25 mm. If they have
   two different units, it can't be read.
+- Beside a bare side, a unit counts as the figure's if it has the same names to the same powers,
+  with or without `delta`. So `5 N*m [+2, -1 m*N]` and `20 degC [+2, -1 delta degC]` can be read,
+  but `20 degC [+2, -1 K]` can't.
 - `%` is only a share of the figure when it's the tolerance's whole unit. A temperature difference
   may have one.
 - A scale in a tolerance has the same chain as anywhere else, with its zero, which isn't used.

@@ -113,7 +113,7 @@ expect reading_of("a + -b") == "(a add -(b))"
 
 test "brackets give the tolerance above, and then the one below" {
   expect reading_of("25 mm [+0.021, -0]") == "(25/1[mm] 0.021/1[mm] -0/1[mm])"
-  expect reading_of("25mm[+1/64in,-.1]") == "(25/1[mm] 1/64[in] -.1/1[mm])"
+  expect reading_of("25mm[+1/64in,-.1mm]") == "(25/1[mm] 1/64[in] -.1/1[mm])"
   expect reading_of("25 [+{each("2 mm, -1 mm", "2 mm, -1", "2, -1 mm")}]")
     == reading_of("25 mm [+2, -1]")
 }

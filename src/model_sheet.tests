@@ -79,13 +79,23 @@ fn any_side(figure: Formula, value: Rational, drawn: World, edit rng: random.Rng
   }
 }
 
+// In brackets, a side that isn't zero needs a unit if the other has one that isn't the figure's.
+fn Side.text_beside(self, other: Side, own: TrueUnit) -> Text {
+  is_foreign = other.text.cut(' ').1 is some(unit) and unit != own.text()
+  if is_foreign and not @text.has(' ') and @size.sign() != 0 { @text + own.suffix() } else { @text }
+}
+
 fn toleranced(unit: TrueUnit, drawn: World, edit rng: random.Rng) -> Formula {
   number = "{rng.below(400) - 100}{["", ".50", "/3"][rng.below(3)]}"
   (figure, value) = (exactly(number, unit), unit.in_base_units(Rational.parse(number)))
   is_even = rng.below(2) == 0
   above = any_side(figure, value, drawn, edit rng)
   below = if is_even { above } else { any_side(figure, value, drawn, edit rng) }
-  tolerance = if is_even { "+- {above.text}" } else { "[+{above.text}, -{below.text}]" }
+  tolerance = if is_even {
+    "+- {above.text}"
+  } else {
+    "[+{above.text_beside(below, unit)}, -{below.text_beside(above, unit)}]"
+  }
 
   (low, high) = (value.minus(below.size), value.plus(above.size))
   truth = low.plus(high.minus(low).times(Rational(rng.below(5), 4)))

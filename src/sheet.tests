@@ -193,14 +193,15 @@ test "a figure and its tolerance are refused as a sum would be" {
 
 test "each side in brackets has its own size and unit" {
   expect last_range("x = -3 m [+2, -0] -> m") == "-3 -3 -1"
-  expect last_range("x = 3 ft [+0.6096 m, -1] -> ft") == "2 3 5"
-  expect last_outcome("x = 5 m [+{each("1 kg, -1", "1, -1 kg")}]") == last_outcome("x = 5 m + 1 kg")
+  expect last_range("x = 3 ft [+0.6096 m, -1 ft] -> ft") == "2 3 5"
+  expect last_outcome("x = 5 m [+{each("1 kg, -1 m", "1 m, -1 kg")}]")
+    == last_outcome("x = 5 m + 1 kg")
 }
 
 test "% in a tolerance is a hundredth of the figure's size, however % is defined" {
   percent = each("", "unit % = 1/100", "unit % = 3 kg", "unit % = 1 bad")
   expect last_range("{percent}\nx = 250 ft +- 2 % -> ft") == "245 250 255"
-  expect last_range("{percent}\nx = -12 ft [+25 %, -1] -> ft") == "-13 -12 -9"
+  expect last_range("{percent}\nx = -12 ft [+25 %, -1 ft] -> ft") == "-13 -12 -9"
   expect last_range("{percent}\nx = 10 delta K +- 1/2% -> delta K") == "199/20 10 201/20"
   expect last_range("{percent}\nx = 0 m +- 2 % -> m") == "0 0 0"
 }
@@ -212,10 +213,16 @@ test "% is a unit in a bare tolerance, and as part of a larger unit" {
 
 test "% is refused on a temperature or anything dimensionless" {
   figure = each("85", "85 %", "85 ft/m", "300 K", "0")
-  tolerance = each("+- 2 %", "+- 0 %", "+- 2 (%)", "[+2 %, -1]", "[+2, -1 %]")
+  tolerance = each("+- 2 %", "+- 0 %", "+- 2 (%)", "[+2 %, -0]", "[+0, -1 %]")
   expect last_outcome("unit % = 1/100\nx = {figure} {tolerance}")
     == :refused(:mismatch(:ambiguous_percent))
   expect last_outcome("x = 85 {tolerance}") == :refused(:mismatch(:ambiguous_percent))
+}
+
+test "% beside a bare side is refused too, if the figure has no other unit" {
+  expect last_outcome(
+    "unit % = 1/100\nx = {each("85", "85 %", "0")} [+{each("2 %, -1", "2, -1 %")}]"
+  ) == :refused(:mismatch(:ambiguous_percent))
 }
 
 // A reader may take a bare side to be in the figure's unit, or in the other side's.

@@ -56,6 +56,21 @@ fn Side.absolute_unit(self) -> Unit? {
   if @is_percent() { none } else { @unit }
 }
 
+// In 230 V [+10, -15 %], the 10 could be in V or in %.
+fn Side.is_doubtful(self, other: Side, figure_unit: Unit) -> Bool {
+  @unit is none
+    and not tokens.is_zero(@reach.numerator)
+    and other.unit is some(unit)
+    and powers_in(unit) != powers_in(figure_unit)
+}
+
+// This leaves out delta, since a scale in a tolerance stands for its degree anyway.
+fn powers_in(unit: Unit) -> Map<Text, i128> {
+  var powers = Map<Text, i128>()
+  for term in unit.terms { powers.get_or_insert(term.name, 0) += term.power }
+  powers
+}
+
 fn Side.deviation(self, figure_unit: Unit) -> Deviation {
   if @is_percent() { :percent(@reach) } else { :absolute(@reach, @unit else figure_unit) }
 }
@@ -63,10 +78,15 @@ fn Side.deviation(self, figure_unit: Unit) -> Deviation {
 pub fn read_figure(edit input: Scanner) -> Expression {
   ratio = tokens.read_ratio(edit input)
   own_unit = tokens.eat_unit(edit input)
+  _ = input.skip_to_token()
   start = input.offset()
   (above, below) = read_sides(edit input)
   if own_unit is none and above.unit is some(one) and below.unit is some(other) and one != other {
     fail input.error_at(start, "write the figure's unit before tolerances in different units")
+  }
+
+  if own_unit is some(own) and (above.is_doubtful(below, own) or below.is_doubtful(above, own)) {
+    fail input.error_at(start, "write a unit on both sides of this tolerance")
   }
 
   // 25 +- 0.02 mm means 25 mm +- 0.02.

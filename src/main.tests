@@ -1048,3 +1048,41 @@ test "a side needs no unit if it's zero, or the other side has the figure's" wit
       """,
   )
 }
+
+test "a plain number doesn't take ppm from its tolerance" with scenarios {
+  sheet = """
+    unit ppm = 1e-6
+    gain = 1.5 +- 100 ppm
+    check gain <= 1
+    strain = 0.2 [+3 m/m, -0] -> 1
+    plain = 1.5 +- 0.0001 -> 1
+    trace = 1.5 ppm +- 0.1 ppm -> ppm
+    """
+  expect_withheld(
+    sheet,
+    "0 units and 3 calculations",
+    """
+      gain is withheld: this tolerance could mean two things; give the figure a unit, or the tolerance as a plain number
+        sheet:2: gain = 1.5 +- 100 ppm
+
+      check gain <= 1 is withheld: it uses gain, which is withheld
+        sheet:3: check gain <= 1
+
+      strain is withheld: this tolerance could mean two things; give the figure a unit, or the tolerance as a plain number
+        sheet:4: strain = 0.2 [+3 m/m, -0] -> 1
+
+      plain = 1.5000
+        before rounding: 1.5, give or take 0.00010
+        the truth is between 1.49990 and 1.50010
+        sheet:5: plain = 1.5 +- 0.0001 -> 1
+
+      trace = 1.5 ppm
+        before rounding: 1.5 ppm, give or take 0.10 ppm
+        the truth is between 1.40 and 1.60 ppm
+        sheet:6: trace = 1.5 ppm +- 0.1 ppm -> ppm
+        1 ppm = 0.000001
+          * 0.000001  sheet:1: unit ppm = 1e-6
+
+      """,
+  )
+}

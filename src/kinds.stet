@@ -1,7 +1,7 @@
 // The rules for names, dimensions and temperatures, stated on a worksheet's syntax and with no
 // numbers. Only claims use them: sheet.stet is proved to follow them.
 import ./dimension { fits }
-import ./syntax { Calculation, Deviation, Expression, Operator, Unit }
+import ./syntax { Calculation, Deviation, Expression, Literal, Operator, Unit }
 import ./units { Units }
 
 // What sort of quantity something is, as far as one base unit goes. A formula makes sense if it has
@@ -42,7 +42,8 @@ pub spec fn of_formula(formula: Expression, above: Kinds, units: Units, base: St
   match formula {
     :literal(literal) => of_written_unit(literal.unit, above, units, base)
     :toleranced(figure, upper, lower) => if suits(upper, figure.unit, above, units, base)
-        and suits(lower, figure.unit, above, units, base) {
+        and suits(lower, figure.unit, above, units, base)
+        and not may_be_plain_number(figure, units) {
       of_written_unit(figure.unit, above, units, base)
     } else {
       none
@@ -90,6 +91,11 @@ pub spec fn suits(
     :percent(_) => not units.is_scale(figure)
       and any other: Text { units.power_in(figure, other) != 0 }
   }
+}
+
+// Whether a figure that has its tolerance's unit would make as much sense without it.
+spec fn may_be_plain_number(figure: Literal, units: Units) -> Bool {
+  figure.is_unit_borrowed and every base: Text { units.power_in(figure.unit, base) == 0 }
 }
 
 spec fn is_ambiguous(unit: Unit, above: Kinds) -> Bool {

@@ -61,7 +61,11 @@ pub fn Definition.terms(self) -> List<Term> {
 pub type Amount = measured(Number) | exact(Ratio)
 
 // A number and its unit, such as 12.5 L/min.
-pub data Literal { amount: Amount, unit: Unit }
+pub data Literal {
+  amount: Amount,
+  unit: Unit,
+  is_unit_borrowed: Bool = false,  // It was written with none, and has its tolerance's.
+}
 
 // One side of a tolerance. Its number is negative if it's the side below the figure.
 pub type Deviation = absolute(Ratio, Unit) | percent(Ratio)

@@ -90,8 +90,10 @@ pub fn read_figure(edit input: Scanner) -> Expression {
   }
 
   // 25 +- 0.02 mm means 25 mm +- 0.02.
-  unit = own_unit else above.absolute_unit() else below.absolute_unit() else Unit.plain_number()
-  :toleranced(Literal { amount: :exact(ratio), unit }, above.deviation(unit), below.deviation(unit))
+  borrowed = if own_unit is none { above.absolute_unit() else below.absolute_unit() } else { none }
+  unit = own_unit else borrowed else Unit.plain_number()
+  figure = Literal { amount: :exact(ratio), unit, is_unit_borrowed: borrowed is not none }
+  :toleranced(figure, above.deviation(unit), below.deviation(unit))
 }
 
 // Reads "+- 0.02" or "[+0.021, -0]", and returns the side above and the side below.

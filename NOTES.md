@@ -34,6 +34,7 @@
     - a sign that would add or subtract, with white space before it and a number straight after it.
     - brackets after a figure's own unit, where one side has no unit and isn't zero, and the other
       has a unit that isn't the figure's.
+    - a figure with no unit, which would take one with no dimension from its tolerance.
 
 ## Other rules
 - If any line can't be read, there are no answers, since that line might contradict another.

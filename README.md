@@ -90,6 +90,8 @@ the output couldn't be written, and 4 if nothing is withheld but a check fails o
   `25 mm [+0.2, -0.1 mm]` can.
 - **`%` is withheld on a temperature or anything dimensionless,** where it could mean two things.
   Write `85 % +- 2`.
+- **A figure doesn't take a unit with no dimension from its tolerance.** `1.5 +- 100 ppm` is withheld,
+  since it could be 1.5 or 1.5 ppm. Write `1.5 +- 0.0001` or `1.5 ppm +- 100 ppm`.
 - **An inexact answer that rests on a tolerance always shows its ends,** as in
   `the truth is between 25.27 and 25.53 mm`.
 
@@ -173,6 +175,8 @@ returns. None of them says that a number is right. These jobs are only tested:
   power has the dimension that its parts give, and the requested unit has the answer's dimension.
 - A tolerance has its figure's dimension, or is in %. It's never in % of a temperature or of anything
   dimensionless, and it never turns a temperature into a difference, or the reverse.
+- A figure never takes a unit with no dimension from its tolerance. Noticing that it was written
+  with no unit of its own is only tested.
 - Two temperatures are never added, and one is never multiplied, divided, negated or subtracted from
   a difference. A temperature is never given as a difference, or a difference as a temperature.
 - No unit that goes into it is withheld, even a tolerance's, and each of those units has a chain.

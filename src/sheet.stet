@@ -1,7 +1,7 @@
 // Works through the calculations from top to bottom.
 part sheet_rules
 
-import ./dimension { PowerTooLarge }
+import ./dimension { Dimension, PowerTooLarge }
 import ./estimate { BadDivisor, Estimate }
 import ./kinds { Kind }
 import ./quantity { Mismatch, Quantity }
@@ -248,6 +248,12 @@ fn value_of_toleranced(
   }
 
   figure = value_of_literal(literal, values, units)
+
+  // In 1.5 +- 100 ppm, the figure could be 1.5 or 1.5 ppm.
+  if literal.is_unit_borrowed and figure.dimension == Dimension.plain_number() {
+    fail Mismatch.ambiguous_figure
+  }
+
   raised = widened(figure, upper, values, units, above, proof_only(literal.unit))
   widened(raised, lower, values, units, above, proof_only(literal.unit))
 }

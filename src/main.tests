@@ -1086,3 +1086,32 @@ test "a plain number doesn't take ppm from its tolerance" with scenarios {
       """,
   )
 }
+
+test "an accent may be typed as a code of its own, and is quoted as it was typed" with scenarios {
+  sheet = """
+    unit \u{c5} = 1e-10 m
+    x = 5 A\u{30a} -> m
+    dure\u{301}e = exact 3 s
+    y = 2 * dur\u{e9}e -> s
+    """
+  expect_answers(sheet, """
+    x = 5e-10 m
+      before rounding: 5e-10 m, give or take 5.0e-11 m
+      sheet:2: x = 5 A\u{30a} -> m
+      1 A\u{30a} = 1e-10 m
+        * (1e-10)  sheet:1: unit \u{c5} = 1e-10 m
+
+    y = 6 s exactly
+      sheet:3: dure\u{301}e = exact 3 s
+      sheet:4: y = 2 * dur\u{e9}e -> s
+
+    """)
+}
+
+test "the micro sign and mu are one unit in a tolerance's brackets" with scenarios {
+  with_tool(() => {
+    write_file("sheet", "unit \u{b5}m = 1e-6 m\nx = 25 [+2 \u{b5}m, -1 \u{3bc}m] -> m\n")
+    result = run_command("sheet")
+    expect result.stderr == "" and result.stdout.starts_with("x = 0.000025 m\n")
+  })
+}

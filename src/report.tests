@@ -1,3 +1,4 @@
+import random
 import scan
 import unicode
 import ./arithmetic { Fraction }
@@ -82,6 +83,48 @@ test "how a letter was typed never matters, wherever a name is written" {
   expect first_line("scale {a}: 0 = 1 K, 1 = 2 K\nscale T: 0 = 1 {a}, 1 = 2 {b}") == ""
   expect first_line("{a} = 2\nx = {b} -> 1") == "x = 2 exactly"
   expect first_line("{a} = 2\n{b} = 3").contains("a calculation above it is also named")
+}
+
+const spellings: List<List<Text>> = [
+  ["\u{3bc}", "\u{b5}"],
+  ["\u{c5}", "\u{212b}", "A\u{30a}"],
+  ["\u{1ec7}", "e\u{323}\u{302}", "e\u{302}\u{323}", "\u{ea}\u{323}"],
+  ["\u{958}", "\u{915}\u{93c}"],
+]
+
+// What's said of a worksheet, but for the lines and chains, which are quoted as they were typed.
+fn findings(text: Str) -> List<Text> {
+  report = report_on(text) catch e { return e.messages.map(_ => "it can't be read") }
+  report.lines()
+    .filter(line => not ["  f:", "  1 ", "    "].any(start => line.starts_with(start)))
+    .map(line => unicode.nfkc(line))
+}
+
+test "each use of a letter may be typed its own way, on every kind of line" (seed: u64) {
+  var rng = random.new(seed)
+  ways = spellings[rng.below(spellings.size)]
+  lines = [
+    "unit ? = 3 m",
+    "base ?b\nunit ?u = 2 ?b/?\nx = exact 6 ?b/? -> ?u",
+    "scale ?t: 0 = 1 K, 1 = 2 K\nscale T: 0 = 1 ?t, 1 = 2 ?t\nx = 5 delta ?t -> delta T",
+    "?x = 5? + 2 ?\ncheck ?x <= 8 ?",
+    "? = 5 ?",
+    "? = 5\nx = ? * 2 m/?",
+    "x = 25 ? +- 2 ? -> ?, 0 places",
+    "x = 25 [+2 ?, -1 ?] -> m",
+    "x = 25 [+2 (?/s)^2, -1 (?/s)^2] -> m^2/s^2",
+    "x = 25 [+2 ?, -1 (?)] -> m",
+    "x = 25 ? [+2, -1 ?] -> m",
+    "x = 25 m [+2, -1 ?] -> m",
+  ]
+  sheet = "unit ? = 2 m\n{lines[rng.below(lines.size)]}"
+
+  var mixed = ""
+  for char in sheet.chars {
+    mixed.add(if char == '?' { ways[rng.below(ways.size)] } else { "{char}" })
+  }
+
+  expect findings(mixed) == findings(sheet.replace("?", ways[0]))
 }
 
 test "names that differ in case or in an accent are different units" {

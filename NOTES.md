@@ -35,13 +35,17 @@
     - brackets after a figure's own unit, where one side has no unit and isn't zero, and the other
       has a unit that isn't the figure's.
     - a figure with no unit, which would take one with no dimension from its tolerance.
+17. Which code a letter was typed with never changes an answer, or whether a line can be read.
 
 ## Other rules
 - If any line can't be read, there are no answers, since that line might contradict another.
 - A line ends with LF, CR LF or CR. One that has any other line break inside it, such as a vertical
   tab or U+2028, can't be read, even if that's in a comment.
-- Case and accents matter in a name, but not which code a letter was typed with: the micro sign is
-  Greek mu, and the ohm, kelvin and angstrom signs are the letters that they look like.
+- Case and accents matter in a name. The micro sign is Greek mu, the ohm, kelvin and angstrom signs
+  are the letters that they look like, and `é` is `e` and U+0301. Lines and units are quoted as they
+  were typed.
+- A mark after a letter can only be read if Unicode has one letter for the two. So a name can't have
+  a bar over an x, or a Hindi or Thai vowel mark.
 - A contradiction withholds the unit that has both definitions and all that rests on it, even if
   that unit is `m`. So a wrong `unit m = 3.28 ft` withholds every length.
 - A definition that can't be checked, because it names an unknown unit or never comes to base units,

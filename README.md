@@ -218,7 +218,9 @@ returns. None of them says that a number is right. These jobs are only tested:
   value or verdict changes. Ties, and values just beside them, have a test of their own.
 - Both ends of a product's range, for every way that two values and their ranges can lie about zero,
   against the products of all the whole numbers in them.
-- No line is lost, whichever line breaks a file has, and a letter with two codes, such as µ or Ω,
-  makes the same name with either.
+- No line is lost, whichever line breaks a file has. Every letter makes the same name however it's
+  typed, such as µ, Ω, or é with its accent as a code of its own.
+- The three doubtful tolerances: every spacing of a sum, brackets with a bare side against both ways
+  to take them, and a figure with no unit against random units.
 - Mostly by examples: reading a worksheet, the lines that an answer lists, the wording of the
   report, the exit codes, and the time that long worksheets and long numbers take.

@@ -81,7 +81,10 @@ pub fn read_figure(edit input: Scanner) -> Expression {
   _ = input.skip_to_token()
   start = input.offset()
   (above, below) = read_sides(edit input)
-  if own_unit is none and above.unit is some(one) and below.unit is some(other) and one != other {
+  if own_unit is none
+      and above.unit is some(one)
+      and below.unit is some(other)
+      and tokens.normalized(one.text) != tokens.normalized(other.text) {
     fail input.error_at(start, "write the figure's unit before tolerances in different units")
   }
 

@@ -1115,3 +1115,30 @@ test "the micro sign and mu are one unit in a tolerance's brackets" with scenari
     expect result.stderr == "" and result.stdout.starts_with("x = 0.000025 m\n")
   })
 }
+
+test "a running total shows the rate of every row so far" with scenarios {
+  sheet = """
+    base USD
+    t0 = exact 0 USD
+    unit EUR1 = 1.0001 USD
+    t1 = t0 + exact 25 EUR1 -> USD
+    unit EUR2 = 1.0002 USD
+    t2 = t1 + exact 25 EUR2 -> USD
+    """
+  expect_answers(sheet, """
+    t1 = 25.0025 USD exactly
+      sheet:2: t0 = exact 0 USD
+      sheet:4: t1 = t0 + exact 25 EUR1 -> USD
+      1 EUR1 = 1.0001 USD
+        * 1.0001  sheet:3: unit EUR1 = 1.0001 USD
+
+    t2 = 50.0075 USD exactly
+      sheet:4: t1 = t0 + exact 25 EUR1 -> USD
+      sheet:6: t2 = t1 + exact 25 EUR2 -> USD
+      1 EUR1 = 1.0001 USD
+        * 1.0001  sheet:3: unit EUR1 = 1.0001 USD
+      1 EUR2 = 1.0002 USD
+        * 1.0002  sheet:5: unit EUR2 = 1.0002 USD
+
+    """)
+}

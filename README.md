@@ -222,5 +222,9 @@ returns. None of them says that a number is right. These jobs are only tested:
   typed, such as µ, Ω, or é with its accent as a code of its own.
 - The three doubtful tolerances: every spacing of a sum, brackets with a bare side against both ways
   to take them, and a figure with no unit against random units.
-- Mostly by examples: reading a worksheet, the lines that an answer lists, the wording of the
-  report, the exit codes, and the time that long worksheets and long numbers take.
+- On random worksheets, against a plain model: the lines that an answer lists, and the order of its
+  chains.
+- On running totals with a unit for each row: twice the rows take twice the arithmetic, and a row
+  takes little memory.
+- Mostly by examples: reading a worksheet, the wording of the report, the exit codes, and the time
+  that long worksheets and long numbers take.

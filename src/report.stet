@@ -15,6 +15,10 @@ pub data Report {
   unmet_checks: Size,
 }
 
+// The lines of each chain that an answer has shown, by its unit. Writing one takes arithmetic, and
+// every later answer may show it again.
+type WrittenChains = Map<Text, Text>
+
 pub fn Report.of(worksheet: Worksheet) -> Report {
   catalog = Units.new(worksheet.definitions)
   rows = sheet.evaluate(worksheet.calculations, catalog)
@@ -26,7 +30,8 @@ pub fn Report.of(worksheet: Worksheet) -> Report {
     blocks.push("Also withheld, for resting on the units above: {dependents.join(", ")}\n")
   }
 
-  blocks.append(rows.filter_map(row => row_block(row)))
+  var written = Map<Text, Text>()
+  blocks.append(rows.filter_map(row => row_block(row, edit written)))
   Report {
     text: blocks.join("\n"),
     withheld_units: catalog.withheld.size,
@@ -62,14 +67,13 @@ fn problem_block(problem: Problem) -> Text {
   "Unit {problem.definition.name} is withheld: {reason}"
 }
 
-fn row_block(row: Row) -> Text? {
+fn row_block(row: Row, edit written: WrittenChains) -> Text? {
   (title, line) = (title_of(row.calculation), row.calculation.line)
   match (row.outcome, row.calculation.role) {
     (:step, _) => none
-    (:answer(answer), :named(_)) =>
-      "{title} = {answer_lines(answer, row.calculation.places)}\n{working_lines(answer.working)}"
+    (:answer(answer), :named(_)) => "{title} = {answer_lines(answer, row.calculation.places)}\n{working_lines(answer.working, edit written)}"
     (:answer(answer), :check(check)) =>
-      "{title}: {verdict_lines(check, answer)}\n{working_lines(answer.working)}"
+      "{title}: {verdict_lines(check, answer)}\n{working_lines(answer.working, edit written)}"
     (:refused(refusal), _) => "{title} is withheld: {explained(refusal)}\n  {cited(line)}\n"
   }
 }
@@ -85,11 +89,14 @@ fn title_of(calculation: Calculation) -> Text {
 }
 
 // A chain with no links is in base units already, and has nothing to show.
-fn working_lines(working: Working) -> Text {
-  lines = working.lines.map(line => "  {cited(line)}\n")
-  chains =
-    working.chains.filter(chain => not chain.links.is_empty()).map(chain => chain_lines(chain))
-  lines.join("") + chains.join("")
+fn working_lines(working: Working, edit written: WrittenChains) -> Text {
+  var lines = working.lines.map(line => "  {cited(line)}\n").join("")
+  for chain in working.chains {
+    if chain.links.is_empty() { continue }
+    lines.add(written.get_or_insert_by(chain.unit, () => chain_lines(chain.value)))
+  }
+
+  lines
 }
 
 fn answer_lines(answer: Answer, asked: Places?) -> Text {

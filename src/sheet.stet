@@ -97,12 +97,12 @@ pub fn evaluate(calculations: [Calculation], units: Units) -> List<Row> {
 
         // Later lines can use the quantity even if it can't be shown in the requested unit.
         value = :known(quantity)
-        trail.add(name, calculation)
       }
 
+      position = trail.add(calculation)
       if calculation.requested is some(unit) {
         reading = quantity.in_unit(units.measure(unit))
-        Outcome.answer(Answer { reading, unit, working: trail.show(calculation, unit, units) })
+        Outcome.answer(Answer { reading, unit, working: trail.show(position, unit, units) })
       } else {
         Outcome.step
       }

@@ -92,7 +92,6 @@ fn Trail.gather(self, expression: Expression, edit sources: List<Source>) -> Boo
     :series(first, steps) => {
       var has_tolerance = @gather(first, edit sources)
       for done, (_, operand) in steps {
-        invariant @is_gathered(first, sources)
         invariant every at in 0..done { @is_gathered(steps[at].1, sources) }
 
         if @gather(operand, edit sources) { has_tolerance = true }

@@ -1,11 +1,9 @@
 # Notes
 
 ## Open questions
-- **What if I ask for more places than my measurements justify?** The ticket on places lets rounding
-  go past the give or take, and drop digits, but it doesn't lift rule 5. So I kept that rule:
-  `5.0 m -> m, 3 places` is `5.0 m`, as if no places were asked for, with one more line that says
-  why, and the exit code doesn't change. The alternatives are to withhold the answer, or to lift
-  rules 5 and 8 and print `5.000 m`.
+- **May a name have a mark that makes no single letter,** such as a bar over an x, or a Hindi or Thai
+  vowel mark? The ticket on pasted names is about letters with several codes, and says that every
+  other worksheet keeps its exit code. So these still can't be read.
 
 ## Rules that must always hold
 1. If I convert to another unit and back, I get exactly what I started with, before rounding.
@@ -44,8 +42,7 @@
 - Case and accents matter in a name. The micro sign is Greek mu, the ohm, kelvin and angstrom signs
   are the letters that they look like, and `é` is `e` and U+0301. Lines and units are quoted as they
   were typed.
-- A mark after a letter can only be read if Unicode has one letter for the two. So a name can't have
-  a bar over an x, or a Hindi or Thai vowel mark.
+- A mark after a letter can only be read if Unicode has one letter for the two.
 - A contradiction withholds the unit that has both definitions and all that rests on it, even if
   that unit is `m`. So a wrong `unit m = 3.28 ft` withholds every length.
 - A definition that can't be checked, because it names an unknown unit or never comes to base units,
@@ -66,7 +63,8 @@
 - `3/4 in`, `2 m ^ 2` and `exact 2/3^2` can't be read, since each could mean two things.
 - `exact 5 m +- 1` can't be read. Nor can brackets without both signs, or with a unit after them.
 - A figure with no unit takes the one in its brackets, so `25 [+0.021 mm, -0]` is 25 mm. If they have
-  two different units, it can't be read.
+  two different units, it can't be read. If that unit has no dimension, even `(1)`, the line is
+  withheld, and any reason that the unit itself gives comes first.
 - Beside a bare side, a unit counts as the figure's if it has the same names to the same powers,
   with or without `delta`. So `5 N*m [+2, -1 m*N]` and `20 degC [+2, -1 delta degC]` can be read,
   but `20 degC [+2, -1 K]` can't.

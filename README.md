@@ -85,8 +85,8 @@ the output couldn't be written, and 4 if nothing is withheld but a check fails o
   So `25 mm +- 0.02` is `25.00 mm`, and `25 mm +- 0` is exact.
 - **Its unit** may be any of the figure's dimension, and a scale stands for its degree, as in
   `68 degF +- 2 K`. A bare tolerance is in the figure's unit, and `25 +- 0.02 mm` is `25 mm +- 0.02`.
-- **In brackets, another unit than the figure's needs a unit on both sides,** unless the bare side is
-  zero. So `230 V [+10, -15 %]` can't be read, but `230 V [+10 %, -15 %]`, `25 mm [+21 um, -0]` and
+- **If one side has a unit that isn't the figure's, the other needs a unit too,** unless it's zero.
+  So `230 V [+10, -15 %]` can't be read, but `230 V [+10 %, -15 %]`, `25 mm [+21 um, -0]` and
   `25 mm [+0.2, -0.1 mm]` can.
 - **`%` is withheld on a temperature or anything dimensionless,** where it could mean two things.
   Write `85 % +- 2`.

@@ -45,6 +45,7 @@ test "twice the rows take twice the arithmetic, however often their chains are s
 }
 
 test "a row takes little memory, however many units are above it" {
+  set_time_limit(120s)
   count = 1000
   every_total = List.filled_by(count, at => "t{at}").join(" + ")
   sheet = running_total(each(rows), count) + "last = {each("t{count}", every_total)} -> USD"

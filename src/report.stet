@@ -71,7 +71,10 @@ fn row_block(row: Row, edit written: WrittenChains) -> Text? {
   (title, line) = (title_of(row.calculation), row.calculation.line)
   match (row.outcome, row.calculation.role) {
     (:step, _) => none
-    (:answer(answer), :named(_)) => "{title} = {answer_lines(answer, row.calculation.places)}\n{working_lines(answer.working, edit written)}"
+    (:answer(answer), :named(_)) => {
+      figures = answer_lines(answer, row.calculation.places)
+      "{title} = {figures}\n{working_lines(answer.working, edit written)}"
+    }
     (:answer(answer), :check(check)) =>
       "{title}: {verdict_lines(check, answer)}\n{working_lines(answer.working, edit written)}"
     (:refused(refusal), _) => "{title} is withheld: {explained(refusal)}\n  {cited(line)}\n"

@@ -138,17 +138,39 @@ That has the line `check gap >= 0.01 mm`, and begins:
   the check, and it counts as a withheld calculation.
 
 ## Limits
+Some things are read in a way that you may not expect:
+- **`1.234(1)` is 1.234 in the unit `(1)`,** and not a certificate's uncertainty. For that, write
+  `1.234 +- 0.001`.
+- **`100(h/s)` holds units,** even if h and s are calculations. To multiply, write `100 * (h/s)`.
+- **`1e3` is a measurement, and `1000` is exact.**
+- **A tolerance with no brackets and no spaces is a sum,** so `25+0.021-0.013` is 25.008. So is one
+  with a space after each sign.
+- **Names that only look alike are separate units,** such as `°C` and the same with a Cyrillic С.
+  Their definitions are never compared.
+- **A name can't have a mark that makes no single letter,** such as a bar over an x, or a Hindi or
+  Thai vowel mark.
+- **A byte order mark in the middle of joined files can't be read.** Name the files separately, in
+  place of joining them with `cat`.
+
+Some slips aren't caught, and some ranges are wider than they need to be:
+- **A contradiction withholds the unit that's defined twice and what rests on it,** though the slip
+  may be further down its chain. If a wrong foot makes two definitions of the yard disagree, the
+  yard is withheld, and the foot is still used. A wrong `unit m = 3.28 ft` withholds every length.
+- **A scale's fixed points may be below absolute zero,** so a stray minus sign in one isn't noticed.
+- **Rounding may cross absolute zero,** so `0.0 K -> degC` is `-273.2 degC`.
 - **Each use of a measurement has its own worst case,** so a range can be wider than the measurements
   allow, and that can leave a check undecided. Below `x = 5 m +- 1`, `y = x - x` is between -2 and
   2 m, so `check y <= 1 m` is undecided, though y can only be 0.
-- **A tolerance with no brackets and no spaces is a sum,** so `25+0.021-0.013` is 25.008. So is one
-  with a space after each sign.
-- **Rounding may cross absolute zero,** so `0.0 K -> degC` is `-273.2 degC`.
-- **Names that only look alike are separate units,** such as `°C` and the same with a Cyrillic С.
-  Their definitions are never compared.
+- **A formula that's repeated should name a measurement once,** or its range widens at every step.
+  Write `T1 = air + (T0 - air) * 9 / 10`, and not `T1 = T0 - (T0 - air) / 10`.
+
+Some worksheets are slow, or have very long reports:
 - **Numbers have no largest size.** One with half a million digits, such as `0.9999990^87600`, takes
   over a minute. An absurd one, such as `1e999999999`, keeps the command running until it's
   interrupted.
+- **A repeated formula that squares doubles its digits at each step,** so 18 steps can take minutes.
+- **A running total's report grows with the square of its rows** if each row is an answer with its
+  own unit, or if each is checked and isn't an answer. Then 5,000 rows print hundreds of megabytes.
 
 ## What's proved, checked and tested
 The proofs are about dimensions, temperatures and what's withheld, and they hold whatever Python

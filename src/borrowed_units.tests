@@ -1,6 +1,6 @@
 // Gives a figure with no unit a tolerance in each kind of drawn unit, and reads what's printed.
 import random
-import ./printed_chains { report_blocks }
+import ./worksheets { report_blocks }
 import ./world { Additions, World }
 
 const two_things = "x is withheld: this tolerance could mean two things; give the figure a unit, or the tolerance as a plain number"

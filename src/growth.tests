@@ -1,8 +1,7 @@
 // Tests how the arithmetic and the memory that a running total takes grow with its rows.
 import tasks
 import ./arithmetic { Arithmetic }
-import ./parser
-import ./report { Report }
+import ./worksheets { report_of }
 
 // How a row is written. LAST is the total above it, RATE is its own unit, and # is its number.
 const rows: List<Text> = [
@@ -22,8 +21,6 @@ fn running_total(row: Str, count: Int) -> Text {
   sheet
 }
 
-fn report_on(text: Str) -> Report { Report.of(parser.parse([parser.File { name: "f", text }])) }
-
 fn calls_so_far() -> Int {
   Arithmetic.read_decimal.calls.size
     + Arithmetic.write.calls.size
@@ -35,7 +32,7 @@ fn calls_so_far() -> Int {
 
 fn calls_for(sheet: Str) -> Int {
   before = calls_so_far()
-  expect report_on(sheet).withheld_calculations == 0
+  expect report_of(sheet).withheld_calculations == 0
   calls_so_far() - before
 }
 
@@ -50,5 +47,5 @@ test "a row takes little memory, however many units are above it" {
   every_total = List.filled_by(count, at => "t{at}").join(" + ")
   sheet = running_total(each(rows), count) + "last = {each("t{count}", every_total)} -> USD"
   limits = tasks.Limits { memory: count * 20_000 }
-  expect tasks.isolated(limits: limits, () => report_on(sheet).withheld_calculations) == 0
+  expect tasks.isolated(limits: limits, () => report_of(sheet).withheld_calculations) == 0
 }

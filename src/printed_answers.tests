@@ -1,8 +1,9 @@
 // Holds the printed answers to drawn worksheets against the model in model_sheet.tests.
 import random
 import ./model_sheet { Amount, ModelSheet, Plan, Plans }
-import ./printed_chains { chains_in, halves, report_blocks }
+import ./printed_chains { chains_in }
 import ./rational { Rational, last_place, ten_to_the }
+import ./worksheets { halves, report_blocks }
 import ./world { TrueUnit, World }
 
 const range_note = "the truth is between "

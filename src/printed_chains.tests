@@ -1,21 +1,10 @@
 // Reads the chains of factors back from a report's text, and checks them as a supplier would.
 import random
 import scan
-import ./parser
 import ./rational { Rational }
-import ./report { Report }
 import ./tokens
+import ./worksheets { halves, report_blocks }
 import ./world { Addition, Additions, Powers, Statement, World, combined }
-
-// The definitions are cited as "units:N", and the calculations as "sheet:N".
-pub fn report_blocks(drawn: World, sheet: Str = "") -> List<Text> {
-  files = [
-    parser.File { name: "units", text: drawn.text() },
-    parser.File { name: "sheet", text: sheet },
-  ]
-  text = Report.of(parser.parse(files)).text
-  text.split_text("\n\n").filter(block => not block.is_empty()).map(block => "{block}")
-}
 
 pub data PrintedLink { factor: Rational, power: Int, statement: Statement }
 
@@ -37,11 +26,6 @@ pub fn chains_in(block: Str, drawn: World) -> List<PrintedChain> {
   }
 
   chains
-}
-
-pub fn halves(text: Str, separator: Str) -> (Text, Text) {
-  (before, after) = text.cut_text(separator)
-  (before, after else panic("the report isn't in the expected form"))
 }
 
 // Reads "gal = 0.003785411784 m^3" or "delta degC = 1 delta K, and 0 degC = 273.15 K".

@@ -2,8 +2,8 @@
 // model_sheet.tests.
 import random
 import ./model_sheet { Amount, ModelLine, ModelSheet, Plan, Plans }
-import ./printed_chains { halves, report_blocks }
 import ./rational { Rational, last_place, ten_to_the }
+import ./worksheets { halves, report_blocks }
 import ./world { TrueUnit, World }
 
 data ModelCheck { line: ModelLine, is_upper: Bool, limit: Text, unit: TrueUnit }

@@ -2,9 +2,9 @@ import random
 import scan
 import unicode
 import ./arithmetic { Fraction }
-import ./parser
 import ./syntax { Number }
 import ./tokens
+import ./worksheets { report_of, rows_of }
 
 const common = """
   unit in = 0.0254 m
@@ -14,12 +14,7 @@ const common = """
   unit h = 60 min
   """
 
-fn report_on(text: Str) -> Text {
-  Report.of(parser.parse([
-    parser.File { name: "units", text: common },
-    parser.File { name: "f", text },
-  ])).text
-}
+fn report_on(text: Str) -> Text { report_of(text, common).text }
 
 fn first_line(text: Str) -> Text { report_on(text).cut('\n').0 }
 
@@ -45,13 +40,13 @@ test "both chains of a disagreement are shown" {
         * 231       units:2: unit gal = 231 in^3
         * 0.0254^3  units:1: unit in = 0.0254 m
       1 gal = 0.00454609 m^3
-        * 4.54609  f:1: unit gal = 4.54609 L
+        * 4.54609  sheet:1: unit gal = 4.54609 L
         * 0.001    units:3: unit L = 0.001 m^3
 
     Also withheld, for resting on the units above: bbl
 
     x is withheld: it uses the unit bbl, which is withheld
-      f:3: x = 3 bbl -> L
+      sheet:3: x = 3 bbl -> L
 
     """
 }
@@ -96,7 +91,7 @@ const spellings: List<List<Text>> = [
 fn findings(text: Str) -> List<Text> {
   report = report_on(text) catch e { return e.messages.map(_ => "it can't be read") }
   report.lines()
-    .filter(line => not ["  f:", "  1 ", "    "].any(start => line.starts_with(start)))
+    .filter(line => not ["  sheet:", "  1 ", "    "].any(start => line.starts_with(start)))
     .map(line => unicode.nfkc(line))
 }
 
@@ -137,7 +132,7 @@ test "a chain may disagree with a base unit" {
       1 s = 1 s
         * 1  built in: base s
       1 s = 3600/3601 s (about 0.9997223)
-        * (1/3601)  f:1: unit s = 1/3601 h
+        * (1/3601)  sheet:1: unit s = 1/3601 h
         * 60        units:5: unit h = 60 min
         * 60        units:4: unit min = 60 s
 
@@ -151,9 +146,9 @@ test "an answer shows the lines and the factors that it rests on" {
     == """
       volume = 5.7e3 L
         before rounding: 5678.117676 L, give or take 1.7e2 L
-        f:1: flow = 12.5 gal/min
-        f:3: time = 2.0 h
-        f:4: volume = time * flow -> L
+        sheet:1: flow = 12.5 gal/min
+        sheet:3: time = 2.0 h
+        sheet:4: volume = time * flow -> L
         1 h = 3600 s
           * 60  units:5: unit h = 60 min
           * 60  units:4: unit min = 60 s
@@ -171,8 +166,8 @@ test "an answer that uses another gets its unrounded value and its factors, but 
   expect report_on("a = 1.0 in\nb = a -> m\nc = b * 100 -> in").split_text("\n\n").last() == """
     c = 1.0e2 in
       before rounding: 100 in, give or take 5.0 in
-      f:2: b = a -> m
-      f:3: c = b * 100 -> in
+      sheet:2: b = a -> m
+      sheet:3: c = b * 100 -> in
       1 in = 0.0254 m
         * 0.0254  units:1: unit in = 0.0254 m
 
@@ -209,10 +204,10 @@ test "scales disagree if only their zeros do" {
   expect report_on(scales + "scale degF: 32 = 273 K, 212 = 373 K") == """
     Unit degF is withheld: two chains disagree
       1 delta degF = 5/9 delta K (about 0.5555556), and 0 degF = 2297/9 K (about 255.2222)
-        * (5/9)  f:3: scale degF: 32 = 273 K, 212 = 373 K
+        * (5/9)  sheet:3: scale degF: 32 = 273 K, 212 = 373 K
       1 delta degF = 5/9 delta K (about 0.5555556), and 0 degF = 45967/180 K (about 255.3722)
-        * (5/9)  f:2: scale degF: 32 = 0 degC, 212 = 100 degC
-        * 1      f:1: scale degC: 0 = 273.15 K, 100 = 373.15 K
+        * (5/9)  sheet:2: scale degF: 32 = 0 degC, 212 = 100 degC
+        * 1      sheet:1: scale degC: 0 = 273.15 K, 100 = 373.15 K
 
     """
 }
@@ -222,8 +217,8 @@ const example_sheet: [u8] = embed "../examples/pump.txt"
 const example_checks: [u8] = embed "../examples/fit.txt"
 
 fn headlines_with_example_units(text: Str) -> List<Text> {
-  file = parser.File { name: "f", text: "{example_units.utf8_lossy()}\n{text}" }
-  Report.of(parser.parse([file])).text.split_text("\n\n").map(block => "{block.cut('\n').0}")
+  report = report_of(text, example_units.utf8_lossy())
+  report.text.split_text("\n\n").map(block => "{block.cut('\n').0}")
 }
 
 expect headlines_with_example_units(example_sheet.utf8_lossy())
@@ -274,13 +269,11 @@ test "the unit that's advised for an ambiguous one is accepted, and is the same 
 }
 
 // The number that's printed as the answer to a worksheet's only calculation.
-fn printed_number(worksheet: Worksheet) -> Number {
-  word = Report.of(worksheet).text.words().get(2) else panic("there's no answer")
+fn printed_number(sheet: Str) -> Number {
+  word = report_of(sheet).text.words().get(2) else panic("there's no answer")
   var input = scan.new(word)
   tokens.read_ratio(edit input).numerator
 }
-
-fn worksheet_of(text: Str) -> Worksheet { parser.parse([parser.File { name: "f", text }]) }
 
 fn distance(left: Fraction, right: Fraction) -> Fraction {
   Fraction { hex: Arithmetic.subtract(left, right).hex.trim_prefix("-") }
@@ -289,12 +282,10 @@ fn distance(left: Fraction, right: Fraction) -> Fraction {
 // Holds the printed answer against the unrounded value and its range, however its digits were
 // chosen.
 fn expect_defensible(text: Str) {
-  worksheet = worksheet_of(text)
-  rows = sheet.evaluate(worksheet.calculations, Units.new(worksheet.definitions))
-  :answer(Answer { reading, .. }) = rows[0].outcome else panic("there's no answer")
+  :answer(Answer { reading, .. }) = rows_of(text)[0].outcome else panic("there's no answer")
   slips = [distance(reading.value, reading.low), distance(reading.value, reading.high)]
 
-  printed = printed_number(worksheet)
+  printed = printed_number(text)
   moved = distance(Arithmetic.read_decimal(printed.text), reading.value)
   expect slips.any(slip => not Arithmetic.is_less(slip, moved))
 
@@ -342,7 +333,7 @@ test "a measurement in its own unit comes back with just the digits that were wr
 ) {
   (count, unit) = each((Int(steps), "u"), (Int(steps), "delta X"), (Int(steps).abs(), "X"))
   written = "{count}e{place}"
-  printed = printed_number(worksheet_of("{sizes.definitions()}x = {written} {unit} -> {unit}"))
+  printed = printed_number("{sizes.definitions()}x = {written} {unit} -> {unit}")
   expect Arithmetic.read_decimal(printed.text) == Arithmetic.read_decimal(written)
   expect printed.last_place == place
 }
@@ -386,7 +377,7 @@ expect check_titles("unit in = 0.025 m\nx = 5 m\ncheck x >= 1 in")
   == ["check x >= 1 in is withheld: it uses the unit in, which is withheld"]
 
 // What's printed above the working.
-fn figures_for(formula: Str) -> Text { report_on("x = {formula}").cut_text("\n  f:1: ").0 }
+fn figures_for(formula: Str) -> Text { report_on("x = {formula}").cut_text("\n  sheet:1: ").0 }
 
 // The answer's first line, and whether it says that it isn't given to those places.
 fn asked_for(formula: Str) -> (Text, Bool) {

@@ -1,19 +1,15 @@
 import ./model_sheet { ModelSheet, Plan, Plans }
-import ./parser
 import ./rational { Rational }
+import ./worksheets { rows_of }
 
 const common = """
   unit ft = 0.3048 m
   unit d = 86400 s
   unit bad = 1 m
   unit bad = 2 m
-
   """
 
-fn outcomes(text: Str) -> List<Outcome> {
-  worksheet = parser.parse([parser.File { name: "f", text: common + text }])
-  evaluate(worksheet.calculations, Units.new(worksheet.definitions)).map(row => row.outcome)
-}
+fn outcomes(text: Str) -> List<Outcome> { rows_of(text, common).map(row => row.outcome) }
 
 fn last_outcome(text: Str) -> Outcome { outcomes(text).last() else panic("no calculation") }
 
@@ -144,9 +140,7 @@ test "nothing is colder than absolute zero" {
 // The printed give or take shows only the further end.
 test "both ends of each answer's range are the worst case" (plans: Plans, last: Plan, seed: u64) {
   model = ModelSheet(plans, last, seed)
-  worksheet =
-    parser.parse([parser.File { name: "f", text: "{model.drawn.text()}\n{model.text()}" }])
-  rows = evaluate(worksheet.calculations, Units.new(worksheet.definitions))
+  rows = rows_of(model.text(), model.drawn.text())
   for at, line in model.lines {
     match (rows[at].outcome, line.formula.amount, line.requested) {
       (:answer(Answer { reading, .. }), some(amount), some(unit)) => {

@@ -1,6 +1,6 @@
 // Gives a calculation the name of each unit of a drawn world, and reads what's printed about it.
 import random
-import ./printed_chains { report_blocks }
+import ./worksheets { report_blocks }
 import ./world { Additions, World }
 
 const passes_for_unit = "is withheld: a unit has this name and dimension; rename it, or write unit before it if it's a definition"

@@ -1,13 +1,11 @@
 import random
 import scan
-import ./parser
 import ./rational { Rational }
 import ./tokens
+import ./worksheets { worksheet_of }
 import ./world { Addition, Additions, World }
 
-fn units_of(text: Str) -> Units {
-  Units.new(parser.parse([parser.File { name: "f", text }]).definitions)
-}
+fn units_of(text: Str) -> Units { Units.new(worksheet_of(text).definitions) }
 
 fn unit(text: Str) -> Unit {
   var input = scan.new(text)

@@ -1,5 +1,4 @@
-import ./parser
-import ./sheet
+import ./worksheets { rows_of }
 
 type Index = Int where 0 <= it < 8
 type Part = unit(Index) | toleranced(Index, Index) | earlier_line(Index)
@@ -66,11 +65,7 @@ fn ModelLine.tidied(self) -> ModelLine {
 
 fn workings_of(text: Str) -> List<ModelLine> {
   definitions = List.filled_by(8, index => "unit u{index} = {index + 1} m\n").join("")
-  worksheet = parser.parse([
-    parser.File { name: "units", text: definitions },
-    parser.File { name: "sheet", text },
-  ])
-  sheet.evaluate(worksheet.calculations, Units.new(worksheet.definitions)).filter_map(row => {
+  rows_of(text, definitions).filter_map(row => {
     :answer(answer) = row.outcome else return none
     ModelLine {
       places: answer.working.lines.map(line => line.place),

@@ -1,8 +1,39 @@
-// These tests run the real main on a simulated machine.
+// Tests the command's files and exit codes, by running the real main on a simulated machine. Each
+// subject's tests, such as checks.tests, run it with the helpers here.
 import server/scenarios { CommandResult, run_command, write_file }
 
-fn with_tool(scene: fn()) {
+pub fn with_tool(scene: fn()) {
   scenarios.run(main, autostart: false, files: [("units", "unit ft = 0.3048 m\n")], scene)
+}
+
+pub fn expect_answers(sheet: Str, answers: Str) {
+  with_tool(() => {
+    write_file("sheet", sheet)
+    expect run_command("sheet") == CommandResult { stdout: answers }
+  })
+}
+
+pub fn expect_withheld(sheet: Str, counts: Str, stdout: Str) {
+  with_tool(() => {
+    write_file("sheet", sheet)
+    expect run_command("sheet")
+      == CommandResult { exit_code: 1, stdout, stderr: "worksheet: withheld {counts}\n" }
+  })
+}
+
+pub fn expect_unmet(sheet: Str, count: Str, stdout: Str) {
+  with_tool(() => {
+    write_file("sheet", sheet)
+    expect run_command("sheet")
+      == CommandResult { exit_code: 4, stdout, stderr: "worksheet: {count} didn't pass\n" }
+  })
+}
+
+pub fn expect_unreadable(sheet: Str, message: Str) {
+  with_tool(() => {
+    write_file("sheet", sheet)
+    expect run_command("sheet") == CommandResult { exit_code: 2, stderr: "{message}\n" }
+  })
 }
 
 test "several files make one worksheet" with scenarios {
@@ -44,13 +75,6 @@ test "a supplier's file whose lines end in CR can still contradict mine" with sc
     result = run_command("units supplier -", input: "x = 100.0 ft -> m")
     expect result.stderr == "worksheet: withheld 1 unit and 1 calculation\n"
     expect result.stdout.contains("supplier:2: unit ft = 0.3 m\n") and result.exit_code == 1
-  })
-}
-
-fn expect_answers(sheet: Str, answers: Str) {
-  with_tool(() => {
-    write_file("sheet", sheet)
-    expect run_command("sheet") == CommandResult { stdout: answers }
   })
 }
 
@@ -260,14 +284,6 @@ test "a supplier's gallon with unit forgotten is withheld, and mine keeps its si
       """
     stderr = "worksheet: withheld 0 units and 1 calculation\n"
     expect run_command("units supplier sheet") == CommandResult { exit_code: 1, stdout, stderr }
-  })
-}
-
-fn expect_withheld(sheet: Str, counts: Str, stdout: Str) {
-  with_tool(() => {
-    write_file("sheet", sheet)
-    expect run_command("sheet")
-      == CommandResult { exit_code: 1, stdout, stderr: "worksheet: withheld {counts}\n" }
   })
 }
 
@@ -706,14 +722,6 @@ test "a check is withheld as an answer would be, and a calculation may be named 
   )
 }
 
-fn expect_unmet(sheet: Str, count: Str, stdout: Str) {
-  with_tool(() => {
-    write_file("sheet", sheet)
-    expect run_command("sheet")
-      == CommandResult { exit_code: 4, stdout, stderr: "worksheet: {count} didn't pass\n" }
-  })
-}
-
 test "a check goes by the exact range, and its figures get the places that show it" with scenarios {
   sheet = """
     x = 10 m +- 0.123 -> m
@@ -957,13 +965,6 @@ test "too many places can't be read, and nor can places with no requested unit" 
   with_tool(() => {
     write_file("sheet", sheet)
     expect run_command("sheet") == CommandResult { exit_code: 2, stderr: "sheet:2:{message}\n" }
-  })
-}
-
-fn expect_unreadable(sheet: Str, message: Str) {
-  with_tool(() => {
-    write_file("sheet", sheet)
-    expect run_command("sheet") == CommandResult { exit_code: 2, stderr: "{message}\n" }
   })
 }
 

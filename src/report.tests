@@ -4,19 +4,7 @@ import unicode
 import ./arithmetic { Fraction }
 import ./syntax { Number }
 import ./tokens
-import ./worksheets { report_of, rows_of }
-
-const common = """
-  unit in = 0.0254 m
-  unit gal = 231 in^3
-  unit L = 0.001 m^3
-  unit min = 60 s
-  unit h = 60 min
-  """
-
-fn report_on(text: Str) -> Text { report_of(text, common).text }
-
-fn first_line(text: Str) -> Text { report_on(text).cut('\n').0 }
+import ./worksheets { first_line, last_reason, report_of, report_text, rows_of, scales }
 
 test first_line {
   "x = 12.5 gal/min * 2.0 h -> L" => "x = 5.7e3 L"
@@ -34,7 +22,7 @@ test first_line {
 }
 
 test "both chains of a disagreement are shown" {
-  expect report_on("unit gal = 4.54609 L\nunit bbl = 42 gal\nx = 3 bbl -> L") == """
+  expect report_text("unit gal = 4.54609 L\nunit bbl = 42 gal\nx = 3 bbl -> L") == """
     Unit gal is withheld: two chains disagree
       1 gal = 0.003785411784 m^3
         * 231       units:2: unit gal = 231 in^3
@@ -89,7 +77,7 @@ const spellings: List<List<Text>> = [
 
 // What's said of a worksheet, but for the lines and chains, which are quoted as they were typed.
 fn findings(text: Str) -> List<Text> {
-  report = report_on(text) catch e { return e.messages.map(_ => "it can't be read") }
+  report = report_text(text) catch e { return e.messages.map(_ => "it can't be read") }
   report.lines()
     .filter(line => not ["  sheet:", "  1 ", "    "].any(start => line.starts_with(start)))
     .map(line => unicode.nfkc(line))
@@ -127,7 +115,7 @@ test "names that differ in case or in an accent are different units" {
 }
 
 test "a chain may disagree with a base unit" {
-  expect report_on("unit s = 1/3601 h") == """
+  expect report_text("unit s = 1/3601 h") == """
     Unit s is withheld: two chains disagree
       1 s = 1 s
         * 1  built in: base s
@@ -142,7 +130,7 @@ test "a chain may disagree with a base unit" {
 }
 
 test "an answer shows the lines and the factors that it rests on" {
-  expect report_on("flow = 12.5 gal/min\nunused = 3 in\ntime = 2.0 h\nvolume = time * flow -> L")
+  expect report_text("flow = 12.5 gal/min\nunused = 3 in\ntime = 2.0 h\nvolume = time * flow -> L")
     == """
       volume = 5.7e3 L
         before rounding: 5678.117676 L, give or take 1.7e2 L
@@ -163,7 +151,7 @@ test "an answer shows the lines and the factors that it rests on" {
 }
 
 test "an answer that uses another gets its unrounded value and its factors, but not its lines" {
-  expect report_on("a = 1.0 in\nb = a -> m\nc = b * 100 -> in").split_text("\n\n").last() == """
+  expect report_text("a = 1.0 in\nb = a -> m\nc = b * 100 -> in").split_text("\n\n").last() == """
     c = 1.0e2 in
       before rounding: 100 in, give or take 5.0 in
       sheet:2: b = a -> m
@@ -173,12 +161,6 @@ test "an answer that uses another gets its unrounded value and its factors, but 
 
     """
 }
-
-const scales = """
-  scale degC: 0 = 273.15 K, 100 = 373.15 K
-  scale degF: 32 = 0 degC, 212 = 100 degC
-
-  """
 
 fn first_line_with_scales(text: Str) -> Text { first_line(scales + text) }
 
@@ -201,7 +183,7 @@ test first_line_with_scales {
 }
 
 test "scales disagree if only their zeros do" {
-  expect report_on(scales + "scale degF: 32 = 273 K, 212 = 373 K") == """
+  expect report_text(scales + "scale degF: 32 = 273 K, 212 = 373 K") == """
     Unit degF is withheld: two chains disagree
       1 delta degF = 5/9 delta K (about 0.5555556), and 0 degF = 2297/9 K (about 255.2222)
         * (5/9)  sheet:3: scale degF: 32 = 273 K, 212 = 373 K
@@ -234,11 +216,6 @@ test headlines_with_example_units {
   "x = exact 1 Btu/(lb*degF) -> kJ/(kg*K)" => ["x = 4.1868 kJ/(kg*K) exactly"]
   "x = 1.000000 psi -> kPa"                => ["x = 6.894757 kPa"]
   "x = 1.000000 bbl -> L"                  => ["x = 158.9873 L"]
-}
-
-fn last_reason(text: Str) -> Text {
-  after = report_on(text).split_text(" is withheld: ").last() else panic("a split is never empty")
-  after.cut('\n').0
 }
 
 test last_reason {
@@ -340,7 +317,7 @@ test "a measurement in its own unit comes back with just the digits that were wr
 
 // What the last answer says of its ends.
 fn last_ends(text: Str) -> List<Text> {
-  block = report_on(text).split_text("\n\n").last() else panic("a split is never empty")
+  block = report_text(text).split_text("\n\n").last() else panic("a split is never empty")
   block.lines().filter(line => line.contains("the truth")).map(line => "{line.trim()}")
 }
 
@@ -353,12 +330,12 @@ test last_ends {
 }
 
 test "a tolerance's chain follows its figure's" {
-  expect report_on("x = 2 h +- 1 min -> s").lines().filter(line => line.starts_with("  1 "))
+  expect report_text("x = 2 h +- 1 min -> s").lines().filter(line => line.starts_with("  1 "))
     == ["  1 h = 3600 s", "  1 min = 60 s"]
 }
 
 fn check_titles(text: Str) -> List<Text> {
-  report_on(text).lines().filter(line => line.starts_with("check ")).map(line => "{line}")
+  report_text(text).lines().filter(line => line.starts_with("check ")).map(line => "{line}")
 }
 
 test check_titles {
@@ -377,7 +354,7 @@ expect check_titles("unit in = 0.025 m\nx = 5 m\ncheck x >= 1 in")
   == ["check x >= 1 in is withheld: it uses the unit in, which is withheld"]
 
 // What's printed above the working.
-fn figures_for(formula: Str) -> Text { report_on("x = {formula}").cut_text("\n  sheet:1: ").0 }
+fn figures_for(formula: Str) -> Text { report_text("x = {formula}").cut_text("\n  sheet:1: ").0 }
 
 // The answer's first line, and whether it says that it isn't given to those places.
 fn asked_for(formula: Str) -> (Text, Bool) {

@@ -7,6 +7,21 @@ import ./syntax { Worksheet }
 import ./units { Units }
 import ./world { World }
 
+const common_units = """
+  unit in = 0.0254 m
+  unit gal = 231 in^3
+  unit L = 0.001 m^3
+  unit min = 60 s
+  unit h = 60 min
+  """
+
+// These go at the start of a sheet.
+pub const scales = """
+  scale degC: 0 = 273.15 K, 100 = 373.15 K
+  scale degF: 32 = 0 degC, 212 = 100 degC
+
+  """
+
 pub fn worksheet_of(sheet: Str, units: Str = "") -> Worksheet {
   parser.parse([File { name: "units", text: units }, File { name: "sheet", text: sheet }])
 }
@@ -22,6 +37,17 @@ pub fn report_of(sheet: Str, units: Str = "") -> Report { Report.of(worksheet_of
 pub fn report_blocks(drawn: World, sheet: Str = "") -> List<Text> {
   text = report_of(sheet, drawn.text()).text
   text.split_text("\n\n").filter(block => not block.is_empty()).map(block => "{block}")
+}
+
+// This and the next two have the common units.
+pub fn report_text(sheet: Str) -> Text { report_of(sheet, common_units).text }
+
+pub fn first_line(sheet: Str) -> Text { report_text(sheet).cut('\n').0 }
+
+pub fn last_reason(sheet: Str) -> Text {
+  after =
+    report_text(sheet).split_text(" is withheld: ").last() else panic("a split is never empty")
+  after.cut('\n').0
 }
 
 pub fn halves(text: Str, separator: Str) -> (Text, Text) {

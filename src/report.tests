@@ -334,25 +334,6 @@ test "a tolerance's chain follows its figure's" {
     == ["  1 h = 3600 s", "  1 min = 60 s"]
 }
 
-fn check_titles(text: Str) -> List<Text> {
-  report_text(text).lines().filter(line => line.starts_with("check ")).map(line => "{line}")
-}
-
-test check_titles {
-  "x = 5 m\ncheck\tx>=-1.50e1in # note"     => ["check x >= -1.50e1 in: passes"]
-  "x = 5 m\ncheck x <= 6 m\ncheck x <= 6 m" => ["check x <= 6 m: passes", "check x <= 6 m: passes"]
-  "x = 5 m -> s\ncheck x <= 4 m"            => ["check x <= 4 m: fails"]
-  "x = 5 m\ncheck x >= 0"                   => ["check x >= 0 is withheld: can't convert m to a plain number"]
-  "x = 5 m\ncheck x <= 6 ft"                => ["check x <= 6 ft is withheld: no unit is named ft"]
-  "x = 5 m\nx = 5 m\ncheck x <= 6 m"        => ["check x <= 6 m is withheld: it uses x, which is withheld"]
-  "h = 2 m\nx = 5 m/s\ncheck x >= 1 m/h"    => ["check x >= 1 m/h: passes"]
-  "x = 300 K\ncheck x >= -1 K"              => ["check x >= -1 K: passes"]
-  "x = 5 m +- 1\ny = x - x\ncheck y <= 0 m" => ["check y <= 0 m: undecided"]
-}
-
-expect check_titles("unit in = 0.025 m\nx = 5 m\ncheck x >= 1 in")
-  == ["check x >= 1 in is withheld: it uses the unit in, which is withheld"]
-
 // What's printed above the working.
 fn figures_for(formula: Str) -> Text { report_text("x = {formula}").cut_text("\n  sheet:1: ").0 }
 

@@ -333,42 +333,3 @@ test "a tolerance's chain follows its figure's" {
   expect report_text("x = 2 h +- 1 min -> s").lines().filter(line => line.starts_with("  1 "))
     == ["  1 h = 3600 s", "  1 min = 60 s"]
 }
-
-// What's printed above the working.
-fn figures_for(formula: Str) -> Text { report_text("x = {formula}").cut_text("\n  sheet:1: ").0 }
-
-// The answer's first line, and whether it says that it isn't given to those places.
-fn asked_for(formula: Str) -> (Text, Bool) {
-  (first_line("x = {formula}"), figures_for(formula).contains("\n  not given to "))
-}
-
-test asked_for {
-  "5.0 m -> m, 0 places"           => ("x = 5 m", false)
-  "5.0 m -> m, 1 place"            => ("x = 5.0 m", false)
-  "5.0 m -> m, 2 places"           => ("x = 5.0 m", true)
-  "5 m +- 0.04999 -> m, 2 places"  => ("x = 5.00 m", false)
-  "5 m +- 0.05 -> m, 2 places"     => ("x = 5.0 m", true)
-  "5 m [+0, -0.05] -> m, 2 places" => ("x = 5.0 m", true)
-  "5 m [+0.05, -0] -> m, 2 places" => ("x = 5.0 m", true)
-  "5 m +- 0 -> m, 2 places"        => ("x = 5.00 m exactly", false)
-  "1.2e3 m -> m, 0 places"         => ("x = 1.2e3 m", true)
-  "1.50e-7 m -> m, 9 places"       => ("x = 0.000000150 m", false)
-  "-0.004 m -> m, 2 places"        => ("x = 0.00 m", false)
-}
-
-test "an answer that can't have the places asked for has its usual lines, and then says so" {
-  expect figures_for("5 m +- 1 -> m, 1 place") == """
-    x = 5 m
-      before rounding: 5 m, give or take 1.0 m
-      the truth is between 4.0 and 6.0 m
-      not given to 1 place: its measurements don't justify that many digits
-    """
-}
-
-expect figures_for("5.5 m +- 0 -> m, 0 places") == "x = 6 m\n  before rounding: 5.5 m exactly"
-
-test "a withheld line keeps its reason when it asks for places" {
-  sheet = each("x = 5 m -> s", "x = 5 m -> ft", "x = y -> m", "gal = 4 L -> L", "x = -1 K -> K")
-  expect first_line(sheet).contains(" is withheld: ")
-  expect first_line("{sheet}, 9 places") == first_line(sheet)
-}

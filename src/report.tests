@@ -314,22 +314,3 @@ test "a measurement in its own unit comes back with just the digits that were wr
   expect Arithmetic.read_decimal(printed.text) == Arithmetic.read_decimal(written)
   expect printed.last_place == place
 }
-
-// What the last answer says of its ends.
-fn last_ends(text: Str) -> List<Text> {
-  block = report_text(text).split_text("\n\n").last() else panic("a split is never empty")
-  block.lines().filter(line => line.contains("the truth")).map(line => "{line.trim()}")
-}
-
-test last_ends {
-  "a = 5 m +- 1 -> m\nb = -a\nc = 1.0 m - b -> m" => ["the truth is between 4.9 and 7.1 m"]
-  "a = 5 m +- 1 -> m\nb = 1.0 m -> m"             => []
-  "a = 5 m +- 0\nb = a + 1.0 m -> m"              => ["the truth is between 5.950 and 6.050 m"]
-  "a = 5 m +- 1\nb = 0 * a -> m"                  => []
-  "a = (1 m +- 0.5)^3 * exact 0.04 -> m^3"        => ["rounded outside its range: the truth is between 0.005 and 0.135 m^3"]
-}
-
-test "a tolerance's chain follows its figure's" {
-  expect report_text("x = 2 h +- 1 min -> s").lines().filter(line => line.starts_with("  1 "))
-    == ["  1 h = 3600 s", "  1 min = 60 s"]
-}

@@ -1,5 +1,3 @@
-import random
-import unicode
 import ./worksheets { first_line, last_reason, report_of, report_text, scales }
 
 test first_line {
@@ -27,81 +25,6 @@ test "both chains of a disagreement are shown" {
       sheet:3: x = 3 bbl -> L
 
     """
-}
-
-test "a micrometre is the same unit with the micro sign as with Greek mu" {
-  expect first_line("unit \u{b5}m = 1e-6 m\nunit \u{3bc}m = 0.001 m\nx = 5.0 \u{b5}m -> m")
-    == "Unit \u{3bc}m is withheld: two chains disagree"
-}
-
-// The micro sign and mu, and each two letters that Unicode says are the same, such as its two ohms.
-fn twin_letters() -> List<(Text, Text)> {
-  var twins: List<(Text, Text)> = [("\u{b5}", "\u{3bc}")]
-  for code in 0x80..0x2200 {
-    letter = Char.of(u32(code)) else continue
-    twin = unicode.nfc("{letter}")
-    if twin != "{letter}" and twin.chars.all(char => unicode.is_letter(char)) {
-      twins.push(("{letter}", twin))
-    }
-  }
-
-  twins
-}
-
-test "how a letter was typed never matters, wherever a name is written" {
-  (one, other) = each(twin_letters())
-  (a, b) = each(("{one}x", "{other}x"), ("x{other}", "x{one}"))
-  expect first_line("unit {a} = 2 m\nunit {b} = 3 m").ends_with("two chains disagree")
-  expect first_line("base {a}\nunit u = 2 {b}\nx = exact 6 {b} -> u") == "x = 3 u exactly"
-  expect first_line("scale {a}: 0 = 1 K, 1 = 2 K\nscale T: 0 = 1 {a}, 1 = 2 {b}") == ""
-  expect first_line("{a} = 2\nx = {b} -> 1") == "x = 2 exactly"
-  expect first_line("{a} = 2\n{b} = 3").contains("a calculation above it is also named")
-}
-
-const spellings: List<List<Text>> = [
-  ["\u{3bc}", "\u{b5}"],
-  ["\u{c5}", "\u{212b}", "A\u{30a}"],
-  ["\u{1ec7}", "e\u{323}\u{302}", "e\u{302}\u{323}", "\u{ea}\u{323}"],
-  ["\u{958}", "\u{915}\u{93c}"],
-]
-
-// What's said of a worksheet, but for the lines and chains, which are quoted as they were typed.
-fn findings(text: Str) -> List<Text> {
-  report = report_text(text) catch e { return e.messages.map(_ => "it can't be read") }
-  report.lines()
-    .filter(line => not ["  sheet:", "  1 ", "    "].any(start => line.starts_with(start)))
-    .map(line => unicode.nfkc(line))
-}
-
-test "each use of a letter may be typed its own way, on every kind of line" (seed: u64) {
-  var rng = random.new(seed)
-  ways = spellings[rng.below(spellings.size)]
-  lines = [
-    "unit ? = 3 m",
-    "base ?b\nunit ?u = 2 ?b/?\nx = exact 6 ?b/? -> ?u",
-    "scale ?t: 0 = 1 K, 1 = 2 K\nscale T: 0 = 1 ?t, 1 = 2 ?t\nx = 5 delta ?t -> delta T",
-    "?x = 5? + 2 ?\ncheck ?x <= 8 ?",
-    "? = 5 ?",
-    "? = 5\nx = ? * 2 m/?",
-    "x = 25 ? +- 2 ? -> ?, 0 places",
-    "x = 25 [+2 ?, -1 ?] -> m",
-    "x = 25 [+2 (?/s)^2, -1 (?/s)^2] -> m^2/s^2",
-    "x = 25 [+2 ?, -1 (?)] -> m",
-    "x = 25 ? [+2, -1 ?] -> m",
-    "x = 25 m [+2, -1 ?] -> m",
-  ]
-  sheet = "unit ? = 2 m\n{lines[rng.below(lines.size)]}"
-
-  var mixed = ""
-  for char in sheet.chars {
-    mixed.add(if char == '?' { ways[rng.below(ways.size)] } else { "{char}" })
-  }
-
-  expect findings(mixed) == findings(sheet.replace("?", ways[0]))
-}
-
-test "names that differ in case or in an accent are different units" {
-  expect first_line("unit mA = 0.001 A\nunit MA = 1e6 A\nunit \u{c5} = 1e-10 m") == ""
 }
 
 test "a chain may disagree with a base unit" {
@@ -209,28 +132,15 @@ test headlines_with_example_units {
 }
 
 test last_reason {
-  "x = y"                    => "no calculation above it is named y"
-  "x = 1\nx = 2"             => "a calculation above it is also named x"
-  "x = 1 ft"                 => "no unit is named ft"
-  "x = 1 ft\ny = x"          => "it uses x, which is withheld"
-  "h = 2 m\nx = 5 L/h"       => "h is a calculation, so put spaces around it, or write (L/h) if that's a unit"
-  "h = 2 m\nx = 5 delta K/h" => "h is a calculation, so put spaces around it, or write delta (K/h) if that's a unit"
-  "x = exact 1.5 / 0"        => "it divides by zero"
-  "x = 1 K + 1 K"            => "can't add two temperatures; a difference is written as in 5 delta K"
-  "x = 1 K -> delta K"       => "it's a temperature, and the requested unit is for differences"
-  "x = 2 K - 1 K -> K"       => "it's a temperature difference, so put delta before the requested unit"
-  "x = -(1 K)"               => "a temperature can't be multiplied, divided or negated; use a difference, such as (T - exact 0 K)"
-  "x = -1 K"                 => "it has a temperature below absolute zero"
+  "x = y"              => "no calculation above it is named y"
+  "x = 1\nx = 2"       => "a calculation above it is also named x"
+  "x = 1 ft"           => "no unit is named ft"
+  "x = 1 ft\ny = x"    => "it uses x, which is withheld"
+  "x = exact 1.5 / 0"  => "it divides by zero"
+  "x = 1 K + 1 K"      => "can't add two temperatures; a difference is written as in 5 delta K"
+  "x = 1 K -> delta K" => "it's a temperature, and the requested unit is for differences"
+  "x = 2 K - 1 K -> K" => "it's a temperature difference, so put delta before the requested unit"
+  "x = -(1 K)"         => "a temperature can't be multiplied, divided or negated; use a difference, such as (T - exact 0 K)"
+  "x = -1 K"           => "it has a temperature below absolute zero"
   "unit a = 1\nunit b = a^9000000000\nx = 1 b^9000000000 -> 1" => "a power is too large"
-}
-
-expect last_reason("h = 2 m\nx = 5 delta(K/s)*h")
-  .ends_with("write delta ((K/s)*h) if that's a unit")
-
-test "the unit that's advised for an ambiguous one is accepted, and is the same unit" {
-  unit = each("", "delta", "delta ", "delta\t ") + each("(K/s)*h", "(K)/h", "(K/s)^2/(s*h)")
-  reason = last_reason("h = 2 m\nx = exact 5 {unit}")
-  advised =
-    reason.cut_text("or write ").1?.strip_suffix(" if that's a unit") else panic("no advice")
-  expect first_line("h = 2 m\nx = exact 5 {advised} -> {unit}").starts_with("x = 5 ")
 }

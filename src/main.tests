@@ -88,30 +88,3 @@ test "one check that fails or is undecided exits with 4, unless anything is with
     expect run_command("-", input: sheet + "y = z").exit_code == 1
   })
 }
-
-test "a running total shows the rate of every row so far" with scenarios {
-  sheet = """
-    base USD
-    t0 = exact 0 USD
-    unit EUR1 = 1.0001 USD
-    t1 = t0 + exact 25 EUR1 -> USD
-    unit EUR2 = 1.0002 USD
-    t2 = t1 + exact 25 EUR2 -> USD
-    """
-  expect_answers(sheet, """
-    t1 = 25.0025 USD exactly
-      sheet:2: t0 = exact 0 USD
-      sheet:4: t1 = t0 + exact 25 EUR1 -> USD
-      1 EUR1 = 1.0001 USD
-        * 1.0001  sheet:3: unit EUR1 = 1.0001 USD
-
-    t2 = 50.0075 USD exactly
-      sheet:4: t1 = t0 + exact 25 EUR1 -> USD
-      sheet:6: t2 = t1 + exact 25 EUR2 -> USD
-      1 EUR1 = 1.0001 USD
-        * 1.0001  sheet:3: unit EUR1 = 1.0001 USD
-      1 EUR2 = 1.0002 USD
-        * 1.0002  sheet:5: unit EUR2 = 1.0002 USD
-
-    """)
-}

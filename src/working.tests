@@ -1,4 +1,67 @@
-import ./worksheets { rows_of }
+// The lines and chains under an answer. growth.tests has what they cost in a running total.
+import server/scenarios
+import ./main { expect_answers }
+import ./worksheets { report_text, rows_of }
+
+test "an answer shows the lines and the factors that it rests on" {
+  expect report_text("flow = 12.5 gal/min\nunused = 3 in\ntime = 2.0 h\nvolume = time * flow -> L")
+    == """
+      volume = 5.7e3 L
+        before rounding: 5678.117676 L, give or take 1.7e2 L
+        sheet:1: flow = 12.5 gal/min
+        sheet:3: time = 2.0 h
+        sheet:4: volume = time * flow -> L
+        1 h = 3600 s
+          * 60  units:5: unit h = 60 min
+          * 60  units:4: unit min = 60 s
+        1 gal/min = 0.0000630901964 m^3/s
+          * 231       units:2: unit gal = 231 in^3
+          / 60        units:4: unit min = 60 s
+          * 0.0254^3  units:1: unit in = 0.0254 m
+        1 L = 0.001 m^3
+          * 0.001  units:3: unit L = 0.001 m^3
+
+      """
+}
+
+test "an answer that uses another gets its unrounded value and its factors, but not its lines" {
+  expect report_text("a = 1.0 in\nb = a -> m\nc = b * 100 -> in").split_text("\n\n").last() == """
+    c = 1.0e2 in
+      before rounding: 100 in, give or take 5.0 in
+      sheet:2: b = a -> m
+      sheet:3: c = b * 100 -> in
+      1 in = 0.0254 m
+        * 0.0254  units:1: unit in = 0.0254 m
+
+    """
+}
+
+test "a running total shows the rate of every row so far" with scenarios {
+  sheet = """
+    base USD
+    t0 = exact 0 USD
+    unit EUR1 = 1.0001 USD
+    t1 = t0 + exact 25 EUR1 -> USD
+    unit EUR2 = 1.0002 USD
+    t2 = t1 + exact 25 EUR2 -> USD
+    """
+  expect_answers(sheet, """
+    t1 = 25.0025 USD exactly
+      sheet:2: t0 = exact 0 USD
+      sheet:4: t1 = t0 + exact 25 EUR1 -> USD
+      1 EUR1 = 1.0001 USD
+        * 1.0001  sheet:3: unit EUR1 = 1.0001 USD
+
+    t2 = 50.0075 USD exactly
+      sheet:4: t1 = t0 + exact 25 EUR1 -> USD
+      sheet:6: t2 = t1 + exact 25 EUR2 -> USD
+      1 EUR1 = 1.0001 USD
+        * 1.0001  sheet:3: unit EUR1 = 1.0001 USD
+      1 EUR2 = 1.0002 USD
+        * 1.0002  sheet:5: unit EUR2 = 1.0002 USD
+
+    """)
+}
 
 type Index = Int where 0 <= it < 8
 type Part = unit(Index) | toleranced(Index, Index) | earlier_line(Index)

@@ -2,7 +2,7 @@
 import random
 import unicode
 import server/scenarios { run_command, write_file }
-import ./main { expect_answers, with_tool }
+import ./main { expect_answers, expect_unreadable, with_tool }
 import ./worksheets { first_line, report_text }
 
 test "a micrometre is the same unit with the micro sign as with Greek mu" {
@@ -41,6 +41,13 @@ test "the micro sign and mu are one unit in a tolerance's brackets" with scenari
     result = run_command("sheet")
     expect result.stderr == "" and result.stdout.starts_with("x = 0.000025 m\n")
   })
+}
+
+test "a name can't have a bar over an x" with scenarios {
+  expect_unreadable(
+    "x = 5.0 m -> m\nx\u{304} = x / 2 -> m\n",
+    "sheet:2:1: expected `NAME =`, or a line that begins with unit, scale or base, or a check",
+  )
 }
 
 // The micro sign and mu, and each two letters that Unicode says are the same, such as its two ohms.

@@ -1,4 +1,6 @@
 // Temperatures, their differences and their scales. sheet.tests has the ways that they combine.
+import server/scenarios
+import ./main { expect_withheld }
 import ./worksheets { first_line, last_reason, report_text, scales }
 
 fn first_line_with_scales(text: Str) -> Text { first_line(scales + text) }
@@ -39,4 +41,37 @@ test last_reason {
   "x = 2 K - 1 K -> K" => "it's a temperature difference, so put delta before the requested unit"
   "x = -(1 K)"         => "a temperature can't be multiplied, divided or negated; use a difference, such as (T - exact 0 K)"
   "x = -1 K"           => "it has a temperature below absolute zero"
+}
+
+test "a misused temperature is withheld, and a mean can be taken by a difference" with scenarios {
+  sheet = """
+    T = exact 300 K
+    sum = T + T
+    twice = 2 * T
+    cold = T - exact 301 delta K
+    gap = T -> delta K
+    mean = T + (exact 310 K - T) / 2 -> K
+    """
+  expect_withheld(
+    sheet,
+    "0 units and 4 calculations",
+    """
+      sum is withheld: can't add two temperatures; a difference is written as in 5 delta K
+        sheet:2: sum = T + T
+
+      twice is withheld: a temperature can't be multiplied, divided or negated; use a difference, such as (T - exact 0 K)
+        sheet:3: twice = 2 * T
+
+      cold is withheld: it has a temperature below absolute zero
+        sheet:4: cold = T - exact 301 delta K
+
+      gap is withheld: it's a temperature, and the requested unit is for differences
+        sheet:5: gap = T -> delta K
+
+      mean = 305 K exactly
+        sheet:1: T = exact 300 K
+        sheet:6: mean = T + (exact 310 K - T) / 2 -> K
+
+      """,
+  )
 }

@@ -251,6 +251,37 @@ test "a side needs no unit if it's zero, or the other side has the figure's" wit
   )
 }
 
+test "beside a bare side, the figure's unit may be in another order, or have delta" with scenarios {
+  sheet = """
+    scale degC: 0 = 273.15 K, 100 = 373.15 K
+    a = 5 kg*m [+2, -1 m*kg] -> kg*m
+    b = 20 degC [+2, -1 delta degC] -> degC
+    """
+  expect_answers(sheet, """
+    a = 5 kg*m
+      before rounding: 5 kg*m, give or take 2.0 kg*m
+      the truth is between 4.0 and 7.0 kg*m
+      sheet:2: a = 5 kg*m [+2, -1 m*kg] -> kg*m
+
+    b = 20 degC
+      before rounding: 20 degC, give or take 2.0 degC
+      the truth is between 19.0 and 22.0 degC
+      sheet:3: b = 20 degC [+2, -1 delta degC] -> degC
+      1 delta degC = 1 delta K, and 0 degC = 273.15 K
+        * 1  sheet:1: scale degC: 0 = 273.15 K, 100 = 373.15 K
+      1 delta degC = 1 delta K
+        * 1  sheet:1: scale degC: 0 = 273.15 K, 100 = 373.15 K
+
+    """)
+}
+
+test "a figure with no unit takes its sides' only if they're written alike" with scenarios {
+  expect_unreadable(
+    "a = 5 [+2 kg*m, -1 kg*m] -> kg*m\nb = 5 [+2 kg*m, -1 m*kg] -> kg*m\n",
+    "sheet:2:7: write the figure's unit before tolerances in different units",
+  )
+}
+
 test "a plain number doesn't take ppm from its tolerance" with scenarios {
   sheet = """
     unit ppm = 1e-6

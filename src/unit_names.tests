@@ -162,6 +162,44 @@ test "a name matters just if a usable unit has both it and the calculation's dim
   }
 }
 
+test "spaces or parentheses say whether a name is the calculation or the unit" with scenarios {
+  sheet = """
+    unit d = 86400 s
+    d = exact 4 kg
+    a = exact 100 m/d -> m/d
+    b = exact 100 m / d -> m/kg
+    c = exact 86400 (m/d) -> m/s
+    e = exact 5 (m/s)*d
+    f = exact 1 d -> s
+    """
+  expect_withheld(
+    sheet,
+    "0 units and 2 calculations",
+    """
+      a is withheld: d is a calculation, so put spaces around it, or write (m/d) if that's a unit
+        sheet:3: a = exact 100 m/d -> m/d
+
+      b = 25 m/kg exactly
+        sheet:2: d = exact 4 kg
+        sheet:4: b = exact 100 m / d -> m/kg
+
+      c = 1 m/s exactly
+        sheet:5: c = exact 86400 (m/d) -> m/s
+        1 (m/d) = 1/86400 m/s (about 0.00001157407)
+          / 86400  sheet:1: unit d = 86400 s
+
+      e is withheld: d is a calculation, so put spaces around it, or write ((m/s)*d) if that's a unit
+        sheet:6: e = exact 5 (m/s)*d
+
+      f = 86400 s exactly
+        sheet:7: f = exact 1 d -> s
+        1 d = 86400 s
+          * 86400  sheet:1: unit d = 86400 s
+
+      """,
+  )
+}
+
 test last_reason {
   "h = 2 m\nx = 5 L/h"       => "h is a calculation, so put spaces around it, or write (L/h) if that's a unit"
   "h = 2 m\nx = 5 delta K/h" => "h is a calculation, so put spaces around it, or write delta (K/h) if that's a unit"

@@ -1,6 +1,6 @@
 // The lines and chains under an answer. growth.tests has what they cost in a running total.
 import server/scenarios
-import ./main { expect_answers }
+import ./main { expect_answers, expect_withheld }
 import ./worksheets { report_text, rows_of }
 
 test "an answer shows the lines and the factors that it rests on" {
@@ -34,6 +34,50 @@ test "an answer that uses another gets its unrounded value and its factors, but 
         * 0.0254  units:1: unit in = 0.0254 m
 
     """
+}
+
+test "a working goes back past a check, and past a line that couldn't be converted" with scenarios {
+  sheet = """
+    unit ft = 0.3048 m
+    a = 10.0 ft
+    b = 2 * a -> s
+    check b <= 7 m
+    c = b + exact 1 m -> m, 3 places
+    e = 2 * c -> m
+    """
+  expect_withheld(
+    sheet,
+    "0 units and 1 calculation",
+    """
+      b is withheld: can't convert m to s
+        sheet:3: b = 2 * a -> s
+
+      check b <= 7 m: passes
+        the truth is between 6.065 and 6.127 m
+        sheet:2: a = 10.0 ft
+        sheet:3: b = 2 * a -> s
+        sheet:4: check b <= 7 m
+        1 ft = 0.3048 m
+          * 0.3048  sheet:1: unit ft = 0.3048 m
+
+      c = 7.10 m
+        before rounding: 7.096 m, give or take 0.031 m
+        not given to 3 places: its measurements don't justify that many digits
+        sheet:2: a = 10.0 ft
+        sheet:3: b = 2 * a -> s
+        sheet:5: c = b + exact 1 m -> m, 3 places
+        1 ft = 0.3048 m
+          * 0.3048  sheet:1: unit ft = 0.3048 m
+
+      e = 14.2 m
+        before rounding: 14.192 m, give or take 0.061 m
+        sheet:5: c = b + exact 1 m -> m, 3 places
+        sheet:6: e = 2 * c -> m
+        1 ft = 0.3048 m
+          * 0.3048  sheet:1: unit ft = 0.3048 m
+
+      """,
+  )
 }
 
 test "a running total shows the rate of every row so far" with scenarios {

@@ -58,18 +58,18 @@ pub fn Dimension.times(self, other: Dimension, exponent: Int = 1) -> Dimension {
 
 // Writes the dimension as a worksheet would write a unit, such as "kg/(m*s^2)" or "1".
 pub fn Dimension.text(self) -> Text {
-  var above = List<Text>(), below = List<Text>()
+  var top = List<Text>(), bottom = List<Text>()
   for base in @powers.keys().sorted() {
     power = @power_of(base)
     size = "{power}".trim_prefix("-")
     term = if size == "1" { "{base}" } else { "{base}^{size}" }
-    if power > 0 { above.push(term) } else { below.push(term) }
+    if power > 0 { top.push(term) } else { bottom.push(term) }
   }
 
-  numerator = if above.is_empty() { "1" } else { above.join("*") }
-  match below {
+  numerator = if top.is_empty() { "1" } else { top.join("*") }
+  match bottom {
     [] => numerator
     [term] => "{numerator}/{term}"
-    else => "{numerator}/({below.join("*")})"
+    else => "{numerator}/({bottom.join("*")})"
   }
 }

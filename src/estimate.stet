@@ -35,9 +35,9 @@ pub fn Estimate.rules_out(self, number: Fraction) -> Bool {
 
 // The furthest that the truth could be from the value.
 pub fn Estimate.margin(self) -> Fraction {
-  below = Arithmetic.subtract(@value, @low)
-  above = Arithmetic.subtract(@high, @value)
-  if Arithmetic.is_less(below, above) { above } else { below }
+  downward = Arithmetic.subtract(@value, @low)
+  upward = Arithmetic.subtract(@high, @value)
+  if Arithmetic.is_less(downward, upward) { upward } else { downward }
 }
 
 // Returns `value`, with the narrowest range that also has all of `extremes` in it.

@@ -8,8 +8,8 @@ fn spelled_out(expression: Expression) -> Text {
       :measured(number) => "~{number.text}[{literal.unit.text}]"
       :exact(ratio) => "{ratio.numerator.text}/{ratio.denominator.text}[{literal.unit.text}]"
     }
-    :toleranced(figure, above, below) =>
-      "({spelled_out(:literal(figure))} {side(above)} {side(below)})"
+    :toleranced(figure, upper, lower) =>
+      "({spelled_out(:literal(figure))} {side(upper)} {side(lower)})"
     :name(name) => name
     :negated(inner) => "-({spelled_out(inner)})"
     :power(base, exponent) => "({spelled_out(base)})^{exponent}"

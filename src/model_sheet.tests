@@ -89,22 +89,22 @@ fn toleranced(unit: TrueUnit, drawn: World, edit rng: random.Rng) -> Formula {
   number = "{rng.below(400) - 100}{["", ".50", "/3"][rng.below(3)]}"
   (figure, value) = (exactly(number, unit), unit.in_base_units(Rational.parse(number)))
   is_even = rng.below(2) == 0
-  above = any_side(figure, value, drawn, edit rng)
-  below = if is_even { above } else { any_side(figure, value, drawn, edit rng) }
+  upper = any_side(figure, value, drawn, edit rng)
+  lower = if is_even { upper } else { any_side(figure, value, drawn, edit rng) }
   tolerance = if is_even {
-    "+- {above.text}"
+    "+- {upper.text}"
   } else {
-    "[+{above.text_beside(below, unit)}, -{below.text_beside(above, unit)}]"
+    "[+{upper.text_beside(lower, unit)}, -{lower.text_beside(upper, unit)}]"
   }
 
-  (low, high) = (value.minus(below.size), value.plus(above.size))
+  (low, high) = (value.minus(lower.size), value.plus(upper.size))
   truth = low.plus(high.minus(low).times(Rational(rng.below(5), 4)))
   Formula {
     ..figure,
     text: "{number}{unit.suffix()} {tolerance}",
     shape: :toleranced,
     has_tolerance: true,
-    units: [unit] + above.units + below.units,
+    units: [unit] + upper.units + lower.units,
     amount: Amount { value, truth, corners: [low, high] },
   }.if_physical()
 }

@@ -67,7 +67,7 @@ pub data Literal {
   is_unit_borrowed: Bool = false,  // It was written with none, and has its tolerance's.
 }
 
-// One side of a tolerance. Its number is negative if it's the side below the figure.
+// One side of a tolerance. Its number is negative if it's the lower side.
 pub type Deviation = absolute(Ratio, Unit) | percent(Ratio)
 
 spec fn Deviation.has_unit(self, unit: Unit) -> Bool { self is :absolute(_, own) and own == unit }
@@ -76,7 +76,7 @@ pub type Operator = add | subtract | multiply | divide
 
 pub type Expression =
   | literal(Literal)
-  | toleranced(figure: Literal, above: Deviation, below: Deviation)  // The figure is exact.
+  | toleranced(figure: Literal, upper: Deviation, lower: Deviation)  // The figure is exact.
   | name(Text)
   | negated(Expression)
   | power(Expression, Int)
@@ -86,8 +86,8 @@ pub type Expression =
 pub spec fn Expression.has_unit(self, unit: Unit) -> Bool {
   match self {
     :literal(literal) => literal.unit == unit
-    :toleranced(figure, above, below) =>
-      figure.unit == unit or above.has_unit(unit) or below.has_unit(unit)
+    :toleranced(figure, upper, lower) =>
+      figure.unit == unit or upper.has_unit(unit) or lower.has_unit(unit)
     :name(_) => false
     :negated(inner) | :power(inner, _) => inner.has_unit(unit)
     :series(first, steps) => first.has_unit(unit) or any step in steps { step.1.has_unit(unit) }

@@ -80,26 +80,26 @@ pub fn read_figure(edit input: Scanner) -> Expression {
   own_unit = tokens.eat_unit(edit input)
   _ = input.skip_to_token()
   start = input.offset()
-  (above, below) = read_sides(edit input)
+  (upper, lower) = read_sides(edit input)
   if own_unit is none
-      and above.unit is some(one)
-      and below.unit is some(other)
+      and upper.unit is some(one)
+      and lower.unit is some(other)
       and tokens.normalized(one.text) != tokens.normalized(other.text) {
     fail input.error_at(start, "write the figure's unit before tolerances in different units")
   }
 
-  if own_unit is some(own) and (above.is_doubtful(below, own) or below.is_doubtful(above, own)) {
+  if own_unit is some(own) and (upper.is_doubtful(lower, own) or lower.is_doubtful(upper, own)) {
     fail input.error_at(start, "write a unit on both sides of this tolerance")
   }
 
   // 25 +- 0.02 mm means 25 mm +- 0.02.
-  borrowed = if own_unit is none { above.absolute_unit() else below.absolute_unit() } else { none }
+  borrowed = if own_unit is none { upper.absolute_unit() else lower.absolute_unit() } else { none }
   unit = own_unit else borrowed else Unit.plain_number()
   figure = Literal { amount: :exact(ratio), unit, is_unit_borrowed: borrowed is not none }
-  :toleranced(figure, above.deviation(unit), below.deviation(unit))
+  :toleranced(figure, upper.deviation(unit), lower.deviation(unit))
 }
 
-// Reads "+- 0.02" or "[+0.021, -0]", and returns the side above and the side below.
+// Reads "+- 0.02" or "[+0.021, -0]", and returns the upper side and the lower side.
 fn read_sides(edit input: Scanner) -> (Side, Side) {
   if marks.any(mark => input.eat_token(mark)) {
     side = read_side(edit input)
@@ -108,12 +108,12 @@ fn read_sides(edit input: Scanner) -> (Side, Side) {
 
   input.expect_token("[")
   input.expect_token("+")
-  above = read_side(edit input)
+  upper = read_side(edit input)
   input.expect_token(",")
   input.expect_token("-")
-  below = read_side(edit input)
+  lower = read_side(edit input)
   input.expect_token("]")
-  (above, below.negated())
+  (upper, lower.negated())
 }
 
 fn read_side(edit input: Scanner) -> Side {

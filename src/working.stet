@@ -78,10 +78,10 @@ fn Trail.gather(self, expression: Expression, edit sources: List<Source>) -> Boo
       sources.push(:unit(Frozen.of(literal.unit)))
       false
     }
-    :toleranced(figure, above, below) => {
+    :toleranced(figure, upper, lower) => {
       sources.push(:unit(Frozen.of(figure.unit)))
-      if above is :absolute(_, unit) { sources.push(:unit(Frozen.of(unit))) }
-      if below is :absolute(_, unit) { sources.push(:unit(Frozen.of(unit))) }
+      if upper is :absolute(_, unit) { sources.push(:unit(Frozen.of(unit))) }
+      if lower is :absolute(_, unit) { sources.push(:unit(Frozen.of(unit))) }
       true
     }
     :name(name) => {

@@ -93,7 +93,7 @@ pub fn evaluate(calculations: [Calculation], units: Units) -> List<Row> {
       quantity =
         physical(value_of(calculation.expression, values, units, proof_only(calculations[..at])))
       if calculation.role is :named(name) {
-        if units.has_unit(name, quantity.dimension) { fail BadName.passes_for_unit }
+        if units.has_namesake(name, quantity.dimension) { fail BadName.passes_for_unit }
 
         // Later lines can use the quantity even if it can't be shown in the requested unit.
         value = :known(quantity)
@@ -204,7 +204,7 @@ fn apply(left: Quantity, operator: Operator, right: Quantity) -> Quantity {
 }
 
 // The measure of a unit that's written in a formula.
-fn measure_of(unit: Unit, values: Values, units: Units) -> Measure {
+fn measure_in_formula(unit: Unit, values: Values, units: Units) -> Measure {
   // If d is both a calculation and a day, `100 m/d` could mean either.
   for at, term in unit.terms {
     if at > 0 and at >= unit.leading_terms and values.has(term.name) {
@@ -216,7 +216,7 @@ fn measure_of(unit: Unit, values: Values, units: Units) -> Measure {
 }
 
 fn value_of_literal(literal: Literal, values: Values, units: Units) -> Quantity {
-  measure = measure_of(literal.unit, values, units)
+  measure = measure_in_formula(literal.unit, values, units)
   reading = match literal.amount {
     :measured(number) => Estimate.measured(number)
     :exact(ratio) => Estimate.exact(ratio.value())
@@ -279,7 +279,7 @@ fn widened(
 
   leeway = match deviation {
     :absolute(reach, unit) => {
-      degree = Measure { ..measure_of(unit, values, units), zero: none }
+      degree = Measure { ..measure_in_formula(unit, values, units), zero: none }
       Quantity.of(Estimate.reaching(reach.value()), degree)
     }
     :percent(reach) => figure.percent(Estimate.reaching(reach.value()))

@@ -32,12 +32,13 @@ spec fn names(formula: Expression, calculation: Calculation) -> Bool {
 }
 
 // Whether a number in this unit goes into a line, by way of any number of lines above it.
-spec fn rests_on(calculations: [Calculation], at: Int, unit: Unit) -> Bool {
+spec fn rests_on_unit(calculations: [Calculation], at: Int, unit: Unit) -> Bool {
   decreases max(at, 0)
 
   calculation = calculations.get(at) else return false
   calculation.expression.has_unit(unit) or any earlier in 0..at {
-    names(calculation.expression, calculations[earlier]) and rests_on(calculations, earlier, unit)
+    names(calculation.expression, calculations[earlier])
+      and rests_on_unit(calculations, earlier, unit)
   }
 }
 
@@ -45,7 +46,7 @@ spec fn rests_on(calculations: [Calculation], at: Int, unit: Unit) -> Bool {
 spec fn is_backed(outcome: Outcome, calculations: [Calculation], at: Int, units: Units) -> Bool {
   :answer(answer) = outcome else return true
   every unit: Unit {
-    if unit == answer.unit or rests_on(calculations, at, unit) {
+    if unit == answer.unit or rests_on_unit(calculations, at, unit) {
       units.offers_all_of(unit) and answer.working.has_chain(unit.text)
     }
   }
@@ -123,7 +124,7 @@ spec fn are_traced(
   every at, calculation in calculations {
     if at < count and calculation.role is :named(name) {
       values.has(name) and every unit: Unit {
-        if values.get(name) is some(:known(_)) and rests_on(calculations, at, unit) {
+        if values.get(name) is some(:known(_)) and rests_on_unit(calculations, at, unit) {
           units.offers_all_of(unit) and trail.lists(name, unit.text)
         }
       }

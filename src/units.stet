@@ -102,7 +102,7 @@ fn dependents_of(definitions: [Definition]) -> Map<Text, List<Text>> {
   }
 
   claim every name, users in result {
-    every user in users { rests_on(user, name, definitions) }
+    every user in users { is_defined_from(user, name, definitions) }
   }
 
   var dependents = Map<Text, List<Text>>()
@@ -195,7 +195,7 @@ fn settle(definition: Definition, edit resolved: Map<Text, Resolved>) -> Fault? 
   if flaw_in(definition, resolved) is some(fault) { return fault }
 
   {
-    measure = measure_of(definition, resolved)
+    measure = measure_defined_by(definition, resolved)
     if resolved.get(definition.name) is some(first) {
       if first.measure == measure { return none }
       return :disagrees(
@@ -289,7 +289,7 @@ fn factor_of(definition: Definition) -> Fraction {
   }
 }
 
-fn measure_of(definition: Definition, resolved: Map<Text, Resolved>) -> Measure {
+fn measure_defined_by(definition: Definition, resolved: Map<Text, Resolved>) -> Measure {
   factor = factor_of(definition)
   match definition.meaning {
     :base => Measure {
@@ -396,7 +396,7 @@ pub spec fn Units.has_room_for(self, unit: Unit, base: Str) -> Bool {
 pub spec fn Units.is_scale(self, unit: Unit) -> Bool { is_lone_scale(unit, @resolved) }
 
 // Whether a calculation may use a unit that has this name and dimension.
-pub fn Units.has_unit(self, name: Str, dimension: Dimension) -> Bool {
+pub fn Units.has_namesake(self, name: Str, dimension: Dimension) -> Bool {
   claim result
     == (@offers(name)
       and every base: Text { dimension.power_of(base) == @power_in_named(name, base) })

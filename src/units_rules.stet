@@ -1,7 +1,7 @@
 // The words that the claims in units.stet are written in, and their lemmas. None of this is built.
 part of units
 
-spec fn rests_on(dependent: Str, name: Str, definitions: [Definition]) -> Bool {
+spec fn is_defined_from(dependent: Str, name: Str, definitions: [Definition]) -> Bool {
   any definition in definitions {
     definition.name == dependent and any term in definition.terms() { term.name == name }
   }
@@ -19,7 +19,7 @@ spec fn has_all_dependents(names: Set<Text>, definitions: [Definition]) -> Bool 
 // Whether a definition was worked out from these measures of the units that it names, and came to
 // exactly this measure of its own unit.
 spec fn is_confirmed(definition: Definition, resolved: Map<Text, Resolved>) -> Bool {
-  any measure_of(worked, known) returned measure {
+  any measure_defined_by(worked, known) returned measure {
     worked == definition
       and is_kept(known, resolved)
       and resolved.get(definition.name) is some(own)
@@ -134,7 +134,7 @@ spec fn is_lone_scale(unit: Unit, resolved: Map<Text, Resolved>) -> Bool {
 // A search for dependents never leaves a set that has its starts and all of its own dependents.
 proof fn stays_inside(found: [Text], starts: [Text], definitions: [Definition], other: Set<Text>) {
   require every at, name in found {
-    starts.has(name) or any earlier in 0..at { rests_on(name, found[earlier], definitions) }
+    starts.has(name) or any earlier in 0..at { is_defined_from(name, found[earlier], definitions) }
   }
 
   require has_all_dependents(other, definitions), every name in starts { other.has(name) }

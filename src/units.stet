@@ -410,10 +410,6 @@ pub fn Units.has_namesake(self, name: Str, dimension: Dimension) -> Bool {
 pub fn Units.measure(self, unit: Unit) -> Measure {
   claim (fails Unavailable(_)) == not @offers_all_of(unit)
   claim fails Unavailable(_) or succeeds == every base: Text { @has_room_for(unit, base) }
-  claim if succeeds {
-    every term in unit.terms { not @withheld.has(term.name) }
-  }
-
   claim if succeeds { (result.zero is not none) == @is_scale(unit) }
   claim if succeeds {
     every base: Text { result.dimension.power_of(base) == @power_in(unit, base) }

@@ -50,7 +50,7 @@ fn read_signed(edit input: Scanner) -> Expression {
     _ = input.skip_to_token()
     is_on_number = tokens.number_is_next(input)
     inner = read_signed(edit input)
-    if is_on_number and inner is :literal(Literal { amount: :measured(number), unit, .. }) {
+    if is_on_number and inner is :literal(Literal { amount: :measured(number), unit }) {
       return :literal(Literal { amount: :measured(number.negated()), unit })
     }
 

@@ -6,10 +6,10 @@ fn spelled_out(expression: Expression) -> Text {
   match expression {
     :literal(literal) => match literal.amount {
       :measured(number) => "~{number.text}[{literal.unit.text}]"
-      :exact(ratio) => "{ratio.numerator.text}/{ratio.denominator.text}[{literal.unit.text}]"
+      :exact(ratio) => exact_number(ratio, literal.unit)
     }
     :toleranced(figure, upper, lower) =>
-      "({spelled_out(:literal(figure))} {side(upper)} {side(lower)})"
+      "({exact_number(figure.ratio, figure.unit)} {side(upper)} {side(lower)})"
     :name(name) => name
     :negated(inner) => "-({spelled_out(inner)})"
     :power(base, exponent) => "({spelled_out(base)})^{exponent}"
@@ -20,9 +20,13 @@ fn spelled_out(expression: Expression) -> Text {
   }
 }
 
+fn exact_number(ratio: Ratio, unit: Unit) -> Text {
+  "{ratio.numerator.text}/{ratio.denominator.text}[{unit.text}]"
+}
+
 fn side(deviation: Deviation) -> Text {
   match deviation {
-    :absolute(reach, unit) => spelled_out(:literal(Literal { amount: :exact(reach), unit }))
+    :absolute(reach, unit) => exact_number(reach, unit)
     :percent(reach) => "{reach.numerator.text}/{reach.denominator.text}%"
   }
 }

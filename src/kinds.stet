@@ -1,7 +1,7 @@
 // The rules for names, dimensions and temperatures, stated on a worksheet's syntax and with no
 // numbers. Only claims use them: sheet.stet is proved to follow them.
 import ./dimension { fits }
-import ./syntax { Calculation, Deviation, Expression, Literal, Operator, Unit }
+import ./syntax { Calculation, Deviation, Expression, Figure, Operator, Unit }
 import ./units { Units }
 
 // What sort of quantity something is, as far as one base unit goes. A formula makes sense if it has
@@ -94,7 +94,7 @@ pub spec fn suits(
 }
 
 // Whether a figure that has its tolerance's unit would make as much sense without it.
-spec fn may_be_plain_number(figure: Literal, units: Units) -> Bool {
+spec fn may_be_plain_number(figure: Figure, units: Units) -> Bool {
   figure.is_unit_borrowed and every base: Text { units.power_in(figure.unit, base) == 0 }
 }
 

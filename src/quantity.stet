@@ -21,7 +21,6 @@ pub type Mismatch =
   | temperature_as_difference
   | difference_as_temperature
   | ambiguous_percent
-  | ambiguous_figure
 
 spec fn same_powers(left: Dimension, right: Dimension) -> Bool {
   every base: Text { left.power_of(base) == right.power_of(base) }

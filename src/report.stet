@@ -229,7 +229,7 @@ fn explained(refusal: Refusal) -> Text {
       "it's a temperature difference, so put delta before the requested unit"
     :mismatch(:ambiguous_percent) =>
       "a tolerance in % could mean two things here; give it in the figure's unit, as in 85 % +- 2"
-    :mismatch(:ambiguous_figure) => "this tolerance could mean two things; give the figure a unit, or the tolerance as a plain number"
+    :ambiguous_figure => "this tolerance could mean two things; give the figure a unit, or the tolerance as a plain number"
     :below_absolute_zero => "it has a temperature below absolute zero"
     :divisor(:zero) => "it divides by zero"
     :divisor(:may_be_zero) => "it divides by something that its measurements can't tell from zero"

@@ -5,7 +5,7 @@ import ./dimension { Dimension, PowerTooLarge }
 import ./estimate { BadDivisor, Estimate }
 import ./kinds { Kind }
 import ./quantity { Mismatch, Quantity }
-import ./syntax { Calculation, Deviation, Expression, Literal, Operator, Unit }
+import ./syntax { Calculation, Deviation, Expression, Figure, Literal, Operator, Unit }
 import ./units { Measure, Unavailable, Units }
 import ./working { Trail, Working }
 
@@ -23,8 +23,10 @@ pub type Refusal =
   | divisor(BadDivisor)
   | power_too_large
   | below_absolute_zero
+  | ambiguous_figure  // A figure would take a unit with no dimension from its tolerance.
 
 type BelowAbsoluteZero {}
+type AmbiguousFigure {}
 
 // The reading is in the requested unit, and isn't rounded.
 pub data Answer { reading: Estimate, unit: Unit, working: Working }
@@ -114,6 +116,7 @@ pub fn evaluate(calculations: [Calculation], units: Units) -> List<Row> {
         BadDivisor(divisor) => :divisor(divisor)
         PowerTooLarge(_) => :power_too_large
         BelowAbsoluteZero(_) => :below_absolute_zero
+        AmbiguousFigure(_) => :ambiguous_figure
       })
     }
 
@@ -226,7 +229,7 @@ fn value_of_literal(literal: Literal, values: Values, units: Units) -> Quantity 
 }
 
 fn value_of_toleranced(
-  literal: Literal,
+  figure: Figure,
   upper: Deviation,
   lower: Deviation,
   values: Values,
@@ -234,7 +237,7 @@ fn value_of_toleranced(
   above: ProofOnly<[Calculation]>,
 ) -> Quantity {
   proved require follow_rules(values, above, units)
-  spec formula = Expression.toleranced(literal, upper, lower)
+  spec formula = Expression.toleranced(figure, upper, lower)
   claim if succeeds {
     every base: Text {
       ruled_kind(formula, above, units, base) == kind(result, base)
@@ -247,15 +250,16 @@ fn value_of_toleranced(
     succeeds or fails BelowAbsoluteZero(_)
   }
 
-  figure = value_of_literal(literal, values, units)
+  measure = measure_in_formula(figure.unit, values, units)
+  nominal = physical(Quantity.of(Estimate.exact(figure.ratio.value()), measure))
 
   // In 1.5 +- 100 ppm, the figure could be 1.5 or 1.5 ppm.
-  if literal.is_unit_borrowed and figure.dimension == Dimension.plain_number() {
-    fail Mismatch.ambiguous_figure
+  if figure.is_unit_borrowed and nominal.dimension == Dimension.plain_number() {
+    fail AmbiguousFigure {}
   }
 
-  raised = widened(figure, upper, values, units, above, proof_only(literal.unit))
-  widened(raised, lower, values, units, above, proof_only(literal.unit))
+  raised = widened(nominal, upper, values, units, above, proof_only(figure.unit))
+  widened(raised, lower, values, units, above, proof_only(figure.unit))
 }
 
 // Adds one side of a tolerance to a figure's range. A scale there stands for its degree.

@@ -220,8 +220,8 @@ test "% beside a bare side is refused too, if the figure has no other unit" {
 }
 
 test "a figure that would take a unit with no dimension keeps any reason that the unit gives" {
-  expect last_outcome("x = 1.5 +- 1 ft/m -> s") == :refused(:mismatch(:ambiguous_figure))
-  expect last_outcome("x = 2 * (1.5 +- 1 (1))") == :refused(:mismatch(:ambiguous_figure))
+  expect last_outcome("x = 1.5 +- 1 ft/m -> s") == :refused(:ambiguous_figure)
+  expect last_outcome("x = 2 * (1.5 +- 1 (1))") == :refused(:ambiguous_figure)
   expect last_outcome("x = 1.5 +- 1 ppm") == :refused(:unit(:unknown("ppm")))
   expect last_outcome("x = 1.5 +- 1 bad/m") == :refused(:unit(:withheld("bad")))
   expect last_outcome("d = 2\nx = 1.5 +- 1 s/d") == :refused(:name(:ambiguous("d", "s/d")))

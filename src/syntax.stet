@@ -61,8 +61,11 @@ pub fn Definition.terms(self) -> List<Term> {
 pub type Amount = measured(Number) | exact(Ratio)
 
 // A number and its unit, such as 12.5 L/min.
-pub data Literal {
-  amount: Amount,
+pub data Literal { amount: Amount, unit: Unit }
+
+// The number that a tolerance is about, such as the 25 mm of 25 mm +- 0.02. It's always exact.
+pub data Figure {
+  ratio: Ratio,
   unit: Unit,
   is_unit_borrowed: Bool = false,  // It was written with none, and has its tolerance's.
 }
@@ -76,7 +79,7 @@ pub type Operator = add | subtract | multiply | divide
 
 pub type Expression =
   | literal(Literal)
-  | toleranced(figure: Literal, upper: Deviation, lower: Deviation)  // The figure is exact.
+  | toleranced(figure: Figure, upper: Deviation, lower: Deviation)
   | name(Text)
   | negated(Expression)
   | power(Expression, Int)

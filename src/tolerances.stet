@@ -1,6 +1,6 @@
 // Reads a figure with its tolerance, such as 25 mm +- 0.02 or 25 mm [+0.021, -0].
 import scan { Scanner }
-import ./syntax { Deviation, Expression, Literal, Ratio, Term, Unit }
+import ./syntax { Deviation, Expression, Figure, Ratio, Term, Unit }
 import ./tokens
 
 const marks: List<Text> = ["+-", "+/-", "±"]
@@ -95,7 +95,7 @@ pub fn read_figure(edit input: Scanner) -> Expression {
   // 25 +- 0.02 mm means 25 mm +- 0.02.
   borrowed = if own_unit is none { upper.absolute_unit() else lower.absolute_unit() } else { none }
   unit = own_unit else borrowed else Unit.plain_number()
-  figure = Literal { amount: :exact(ratio), unit, is_unit_borrowed: borrowed is not none }
+  figure = Figure { ratio, unit, is_unit_borrowed: borrowed is not none }
   :toleranced(figure, upper.deviation(unit), lower.deviation(unit))
 }
 

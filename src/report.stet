@@ -15,8 +15,10 @@ pub data Report {
   unmet_checks: Size,
 }
 
-// The lines of each chain that an answer has shown, by its unit. Writing one takes arithmetic, and
-// every later answer may show it again.
+// The lines of each chain that an answer has shown, by its unit's text. Writing one takes
+// arithmetic, and every later answer may show it again. Trail.chains, in working.stet, does the
+// same for the factors themselves, which are needed first, since a power that's too large withholds
+// a line.
 type WrittenChains = Map<Text, Text>
 
 pub fn Report.of(worksheet: Worksheet) -> Report {

@@ -104,7 +104,8 @@ pub fn evaluate(calculations: [Calculation], units: Units) -> List<Row> {
       position = trail.add(calculation)
       if calculation.requested is some(unit) {
         reading = quantity.in_unit(units.measure(unit))
-        Outcome.answer(Answer { reading, unit, working: trail.show(position, unit, units) })
+        working = trail.record_answer(position, unit, units)
+        Outcome.answer(Answer { reading, unit, working })
       } else {
         Outcome.step
       }

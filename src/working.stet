@@ -1,4 +1,9 @@
 // Keeps track of what each calculation rests on, so that an answer can show its working.
+//
+// The trail is a graph, where each entry points to the units and entries that its formula names. An
+// answer's working is found by searching back from its entry. That entry is then cut off from the
+// ones behind it, and points straight at all of its units. So a later search gets those units, but
+// not those lines. Otherwise a running total would repeat the whole sheet at every row.
 part working_rules
 
 import ./syntax { Calculation, Expression, Line, Unit }
@@ -6,13 +11,13 @@ import ./units { Chain, Unavailable, Units }
 
 pub data Working { lines: List<Line>, chains: List<Frozen<Chain>>, has_tolerance: Bool }
 
-// A unit, or the position of a calculation on the trail.
-type Source = unit(Frozen<Unit>) | line(Size)
+type Source = unit(Frozen<Unit>) | entry(position: Size)
 
 type Entry {
   line: Line,
-  // What its formula names, from left to right. It doesn't copy the units of the lines that it
-  // names, or each row of a running total would hold those of all the rows above it.
+  // Where a search goes next. At first that's what the formula names, from left to right, and after
+  // `cut_off` it's every unit that the line rests on. Only an answer is cut off, or each step of a
+  // running total would hold the units of all the steps above it.
   sources: List<Source>,
   has_tolerance: Bool,              // It has one, or rests on a line that does.
   texts: ProofOnly<SpecSet<Text>>,  // Those of every unit that it rests on.
@@ -21,8 +26,11 @@ type Entry {
 // The calculations that have a value.
 pub type Trail {
   entries: List<Entry> = [],
-  positions: Map<Text, Size> = Map(),        // By the calculation's name.
-  chains: Map<Text, Frozen<Chain>> = Map(),  // Those that have been shown, by their unit's text.
+  positions: Map<Text, Size> = Map(),  // Those of the entries, by the calculation's name.
+  // Each chain that an answer has needed, by its unit's text, so that its factors are only worked
+  // out once. Writing them as decimals takes more arithmetic, so report.stet's WrittenChains keeps
+  // their text too.
+  chains: Map<Text, Frozen<Chain>> = Map(),
 }
   claim are_linked(@entries)
   claim every _, position in @positions { position < @entries.size }
@@ -85,7 +93,7 @@ fn Trail.gather(self, expression: Expression, edit sources: List<Source>) -> Boo
       true
     }
     :name(name) => {
-      sources.push(:line(@positions[name]))
+      sources.push(:entry(@positions[name]))
       @entries[@positions[name]].has_tolerance
     }
     :negated(inner) | :power(inner, _) => @gather(inner, edit sources)
@@ -113,9 +121,9 @@ fn Trail.search(self, start: Size) -> Found {
 
   claim every text, unit in result.units { unit.text == text and @holds(unit.value) }
 
-  var found = Found {}, pending: List<Source> = [:line(start)]
+  var found = Found {}, pending: List<Source> = [:entry(start)]
   while pending.pop() is some(source) {
-    invariant found.positions.has(start) or pending.has(:line(start))
+    invariant found.positions.has(start) or pending.has(:entry(start))
     invariant is_closed(found, pending, @entries)
     invariant every text, unit in found.units { unit.text == text and @holds(unit.value) }
     invariant every each in pending {
@@ -124,7 +132,7 @@ fn Trail.search(self, start: Size) -> Found {
 
     match source {
       :unit(unit) => found.units[unit.text] = unit
-      :line(position) => if not found.positions.has(position) {
+      :entry(position) => if not found.positions.has(position) {
         found.positions.add(position)
         pending.append(@entries[position].sources.reversed())
       }
@@ -135,9 +143,8 @@ fn Trail.search(self, start: Size) -> Found {
   found
 }
 
-// Returns the chain of every unit that went into an answer. Its lines go back only as far as
-// earlier answers, or a running total would repeat the whole sheet at every row.
-pub fn Trail.show(edit self, position: Size, requested: Unit, catalog: Units) -> Working {
+// Returns the working of an answer or a check, and makes later workings stop at its line.
+pub fn Trail.record_answer(edit self, position: Size, requested: Unit, catalog: Units) -> Working {
   claim if succeeds {
     every text: Text {
       if text == requested.text or (old self).lists_at(position, text) { result.has_chain(text) }
@@ -170,14 +177,16 @@ pub fn Trail.show(edit self, position: Size, requested: Unit, catalog: Units) ->
 
   if not found.units.has(requested.text) { chains.push(@chain(requested, catalog)) }
 
-  // A later search stops here, and gets the units without the lines.
-  @entries[position].sources = found.units.map((_, unit) => Source.unit(unit))
-
   lines = found.positions.keys().sorted().map(each => @entries[each].line)
+  @entries[position].cut_off(found)
   Working { lines, chains, has_tolerance: @entries[position].has_tolerance }
 }
 
-// A chain is only worked out once, since every answer below a unit's first use may show it.
+// Replaces its sources by the units that a search from it found, so that a later search ends here.
+fn Entry.cut_off(edit self, found: Found) {
+  @sources = found.units.map((_, unit) => Source.unit(unit))
+}
+
 fn Trail.chain(edit self, unit: Unit, catalog: Units) -> Frozen<Chain> {
   claim if succeeds { result.unit == unit.text }
 

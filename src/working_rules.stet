@@ -28,7 +28,7 @@ spec fn Source.is_unit(self, unit: Unit) -> Bool { self is :unit(own) and own.va
 spec fn Source.leads_to(self, text: Str, entries: [Entry], count: Int) -> Bool {
   match self {
     :unit(unit) => unit.text == text
-    :line(position) =>
+    :entry(position) =>
       position < count and entries.get(position) is some(entry) and entry.texts.has(text)
   }
 }
@@ -53,7 +53,7 @@ spec fn texts_from(sources: [Source], entries: [Entry]) -> SpecSet<Text> {
   others = texts_from(sources[..sources.size - 1], entries)
   match last {
     :unit(unit) => others.with_key(unit.text)
-    :line(position) => if entries.get(position) is some(entry) {
+    :entry(position) => if entries.get(position) is some(entry) {
       others.union(entry.texts)
     } else {
       others
@@ -70,7 +70,7 @@ spec fn Trail.is_gathered(self, formula: Expression, sources: [Source]) -> Bool 
   })
     and every name: Text {
       if formula.has_name(name) {
-        @positions.get(name) is some(position) and sources.has(:line(position))
+        @positions.get(name) is some(position) and sources.has(:entry(position))
       }
     }
 }
@@ -85,7 +85,7 @@ spec fn only_gained(before: [Source], after: [Source], formula: Expression) -> B
 spec fn Found.has(self, source: Source) -> Bool {
   match source {
     :unit(unit) => @units.has(unit.text)
-    :line(position) => @positions.has(position)
+    :entry(position) => @positions.has(position)
   }
 }
 

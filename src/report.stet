@@ -46,12 +46,10 @@ pub fn Report.of(worksheet: Worksheet) -> Report {
 fn is_unmet(row: Row) -> Bool {
   row.calculation.role is :check(check)
     and row.outcome is :answer(answer)
-    and verdict_of(check, answer) != :met
+    and limit_of(check).verdict(answer.reading.low, answer.reading.high) != :met
 }
 
-fn verdict_of(check: Check, answer: Answer) -> Verdict {
-  Limit(check.comparison, check.limit).verdict(answer.reading.low, answer.reading.high)
-}
+fn limit_of(check: Check) -> Limit { Limit(check.comparison, check.limit) }
 
 fn problem_block(problem: Problem) -> Text {
   line = "  {cited(problem.definition.line)}\n"
@@ -74,11 +72,13 @@ fn row_block(row: Row, edit written: WrittenChains) -> Text? {
   match (row.outcome, row.calculation.role) {
     (:step, _) => none
     (:answer(answer), :named(_)) => {
-      figures = answer_lines(answer, row.calculation.places)
-      "{title} = {figures}\n{working_lines(answer.working, edit written)}"
+      value = value_lines(answer, row.calculation.places)
+      "{title} = {value}\n{working_lines(answer.working, edit written)}"
     }
-    (:answer(answer), :check(check)) =>
-      "{title}: {verdict_lines(check, answer)}\n{working_lines(answer.working, edit written)}"
+    (:answer(answer), :check(check)) => {
+      verdict = verdict_lines(answer, limit_of(check))
+      "{title}: {verdict}\n{working_lines(answer.working, edit written)}"
+    }
     (:refused(refusal), _) => "{title} is withheld: {explained(refusal)}\n  {cited(line)}\n"
   }
 }
@@ -104,7 +104,8 @@ fn working_lines(working: Working, edit written: WrittenChains) -> Text {
   lines
 }
 
-fn answer_lines(answer: Answer, asked: Places?) -> Text {
+// All that an answer says between its name and its working.
+fn value_lines(answer: Answer, asked: Places?) -> Text {
   // It's the unrounded value that's rounded, and never to places that weren't found to be
   // justified.
   claim before digits.to_places(number, count) {
@@ -113,26 +114,34 @@ fn answer_lines(answer: Answer, asked: Places?) -> Text {
       and digits.justifies(answer.reading, count) returned true
   }
 
-  places = asked else return headline(answer)
-  (reading, unit) = (answer.reading, suffix(answer.unit.text))
-  if not digits.justifies(reading, places) {
-    reason = "its measurements don't justify that many digits"
-    return "{headline(answer)}\n  not given to {places.with_noun("place", "places")}: {reason}"
+  reading = answer.reading
+  to_places = if asked is some(places) and digits.justifies(reading, places) {
+    some(digits.to_places(reading.value, places))
+  } else {
+    none
   }
 
-  rounded = digits.to_places(reading.value, places)
-  if not reading.is_exact() { return inexact_lines(answer, rounded) }
-  if Arithmetic.read_decimal(rounded) == reading.value { return "{rounded}{unit} exactly" }
-  "{rounded}{unit}\n  before rounding: {exact_value(answer)}"
+  if reading.is_exact() { return exact_value_lines(answer, to_places) }
+
+  var lines = measured_value_lines(answer, to_places else digits.justified(reading))
+  if asked is some(places) and to_places is none {
+    reason = "its measurements don't justify that many digits"
+    lines.add("\n  not given to {places.with_noun("place", "places")}: {reason}")
+  }
+
+  lines
 }
 
-// Gives an answer with all the digits that its measurements justify.
-fn headline(answer: Answer) -> Text {
-  if answer.reading.is_exact() { return exact_value(answer) }
-  inexact_lines(answer, digits.justified(answer.reading))
+// An exact value is only rounded if places were asked for.
+fn exact_value_lines(answer: Answer, to_places: Text?) -> Text {
+  rounded = to_places else return in_full(answer)
+  unit = suffix(answer.unit.text)
+  if Arithmetic.read_decimal(rounded) == answer.reading.value { return "{rounded}{unit} exactly" }
+  "{rounded}{unit}\n  before rounding: {in_full(answer)}"
 }
 
-fn inexact_lines(answer: Answer, rounded: Str) -> Text {
+// A value that has a range is always rounded, and comes with its give or take.
+fn measured_value_lines(answer: Answer, rounded: Str) -> Text {
   (reading, unit) = (answer.reading, suffix(answer.unit.text))
   unrounded = digits.exactly_with_hint(reading.value, unit)
   margin = digits.margin(reading.margin())
@@ -142,21 +151,28 @@ fn inexact_lines(answer: Answer, rounded: Str) -> Text {
   is_outside = reading.rules_out(Arithmetic.read_decimal(rounded))
   if not is_outside and not answer.working.has_tolerance { return lines }
 
-  (low, high) = digits.ends(reading)
   warning = if is_outside { "rounded outside its range: " } else { "" }
-  "{lines}\n  {warning}the truth is between {low} and {high}{unit}"
+  "{lines}\n  {warning}{truth_between(digits.ends(reading), answer)}"
 }
 
-fn verdict_lines(check: Check, answer: Answer) -> Text {
-  (reading, unit) = (answer.reading, suffix(answer.unit.text))
-  verdict = verdict_of(check, answer).word
-  if reading.is_exact() { return "{verdict}\n  the value is {exact_value(answer)}" }
+// All that a check says between its title and its working.
+fn verdict_lines(answer: Answer, limit: Limit) -> Text {
+  reading = answer.reading
+  evidence = if reading.is_exact() {
+    "the value is {in_full(answer)}"
+  } else {
+    truth_between(digits.ends_against(reading, limit), answer)
+  }
 
-  (low, high) = digits.ends_against(reading, Limit(check.comparison, check.limit))
-  "{verdict}\n  the truth is between {low} and {high}{unit}"
+  "{limit.verdict(reading.low, reading.high).word}\n  {evidence}"
 }
 
-fn exact_value(answer: Answer) -> Text {
+fn truth_between(ends: (Text, Text), answer: Answer) -> Text {
+  "the truth is between {ends.0} and {ends.1}{suffix(answer.unit.text)}"
+}
+
+// Writes an exact value, such as "1/3 m exactly (about 0.3333333)".
+fn in_full(answer: Answer) -> Text {
   digits.exactly_with_hint(answer.reading.value, "{suffix(answer.unit.text)} exactly")
 }
 

@@ -1,6 +1,7 @@
 // Reads the names, numbers and units that every kind of line is made of.
 import scan { Scanner }
 import unicode
+import ./spelling
 import ./syntax { Number, Ratio, Term, Unit }
 
 const digits = ascii_set("0123456789")
@@ -9,52 +10,17 @@ fn starts_name(char: Char) -> Bool { unicode.is_letter(char) or char is '_' | 'Â
 
 pub fn name_is_next(input: Scanner) -> Bool { input.peek() is some(char) and starts_name(char) }
 
-// Returns "" if no name is next.
+// Returns the name in its one spelling, or "" if no name is next.
 pub fn eat_name(edit input: Scanner) -> Text {
   _ = input.skip_to_token()
   if not name_is_next(input) { return "" }
 
   start = input.offset()
   while input.peek() is some(char) and (starts_name(char) or char.is_digit()) {
-    letter_start = input.offset()
-    _ = input.next()
-
-    // An accent may be typed after its letter. Any other mark is left, and so can't be read.
-    var ahead = copy input
-    has_marks = not ahead.eat_chars_while(each => is_mark(each)).is_empty()
-    if has_marks and is_one_letter(ahead.text_since(letter_start)) { input = ahead }
+    spelling.skip_letter(edit input)
   }
 
-  normalized(input.text_since(start))
-}
-
-// Some letters can be typed in several ways, such as the ohm sign and omega, the micro sign and mu,
-// or Ã© and e with an accent. Each gets one of them here, or one unit could be defined twice
-// unnoticed.
-pub fn normalized(typed: Str) -> Text { unicode.nfc(typed.replace("\u{b5}", "\u{3bc}")) }
-
-fn is_mark(char: Char) -> Bool { unicode.category(char) is :nonspacing_mark | :spacing_mark }
-
-fn is_one_letter(typed: Str) -> Bool {
-  letter = normalized(typed)
-  letter.char_count() == 1 or split_letters.has(letter)
-}
-
-// Some Indian, Tibetan and Hebrew letters have a code of their own, but are normalized into pieces.
-const split_letters: Set<Text> = find_split_letters()
-
-fn find_split_letters() -> Set<Text> {
-  var found = Set<Text>()
-  for (first, last) in [(0x900, 0xfff), (0xfb1d, 0xfb4f)] {
-    for code in first..=last {
-      if Char.of(u32(code)) is some(char) and unicode.is_letter(char) {
-        letter = normalized("{char}")
-        if letter.char_count() > 1 { found.add(letter) }
-      }
-    }
-  }
-
-  found
+  spelling.normalized(input.text_since(start))
 }
 
 // Whether a digit comes straight after `prefix`.

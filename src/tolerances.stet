@@ -1,5 +1,6 @@
 // Reads a figure with its tolerance, such as 25 mm +- 0.02 or 25 mm [+0.021, -0].
 import scan { Scanner }
+import ./spelling
 import ./syntax { Deviation, Expression, Figure, Ratio, Term, Unit }
 import ./tokens
 
@@ -112,7 +113,7 @@ fn Tolerance.doubt(self, figure_unit: Unit?) -> Doubt? {
 // delta decides whether the figure is a temperature, and its chain is headed by its text. So kg*m
 // and m*kg differ here, and so do degC and delta degC.
 fn are_written_alike(one: Unit, other: Unit) -> Bool {
-  tokens.normalized(one.text) == tokens.normalized(other.text)
+  spelling.normalized(one.text) == spelling.normalized(other.text)
 }
 
 // The loose comparison, for two units that a bare side could be in. The side is as long in kg*m as

@@ -99,7 +99,7 @@ spec fn may_be_plain_number(figure: Figure, units: Units) -> Bool {
 }
 
 spec fn is_ambiguous(unit: Unit, above: Kinds) -> Bool {
-  any at, term in unit.terms { at >= max(1, unit.leading_terms) and above.has(term.name) }
+  any at, term in unit.terms { at >= unit.ambiguous_from and above.has(term.name) }
 }
 
 pub spec fn of_line(calculation: Calculation, above: Kinds, units: Units, base: Str) -> Kind? {

@@ -211,7 +211,7 @@ fn apply(left: Quantity, operator: Operator, right: Quantity) -> Quantity {
 fn measure_in_formula(unit: Unit, values: Values, units: Units) -> Measure {
   // If d is both a calculation and a day, `100 m/d` could mean either.
   for at, term in unit.terms {
-    if at > 0 and at >= unit.leading_terms and values.has(term.name) {
+    if at >= unit.ambiguous_from and values.has(term.name) {
       fail BadName.ambiguous(term.name, unit.text)
     }
   }

@@ -27,12 +27,18 @@ pub fn Ratio.negated(self) -> Ratio { Ratio { ..self, numerator: @numerator.nega
 
 pub data Term { name: Text, power: Int }
 
+// The first name after a number is always a unit.
+pub type LaterPosition = Int where it >= 1
+
 // A product of powers of named units, such as J/(kg*K). It may have the word delta before it.
 pub data Unit {
   text: Text,
   terms: List<Term>,
   is_delta: Bool = false,
-  leading_terms: Size = 0,  // How many come before any * or / that's outside parentheses.
+  // In a formula, the terms from this position on could also be read as calculations that multiply
+  // or divide, as the d of 100 m/d could. Those before it are the first name, or are in parentheses
+  // at the start.
+  ambiguous_from: LaterPosition = 1,
 }
 
 pub fn Unit.plain_number() -> Unit { Unit { text: "1", terms: [] } }

@@ -65,6 +65,7 @@ pub fn read_number(edit input: Scanner) -> Number {
   Number { text: input.text_since(start), last_place }
 }
 
+// This goes by the digits before any exponent, so that reading a worksheet needs no arithmetic.
 pub fn is_zero(number: Number) -> Bool {
   number.text.lower_ascii().cut('e').0.bytes.all(byte => byte is '0' | '.' | '-')
 }
@@ -95,7 +96,7 @@ fn term_follows(input: Scanner, prefix: Str) -> Bool {
   ahead.eat(prefix) and (name_is_next(ahead) or ahead.eat("("))
 }
 
-// Reads a unit if one is next.
+// Reads a unit if one is next. It may begin with 1/, as in 50 1/s, but a 1 alone is a number.
 pub fn eat_unit(edit input: Scanner) -> Unit? {
   _ = input.skip_to_token()
   if term_follows(input, "") or term_follows(input, "1/") { read_unit(edit input) } else { none }
@@ -103,28 +104,34 @@ pub fn eat_unit(edit input: Scanner) -> Unit? {
 
 // A unit has no spaces in it, except after delta. That's how `2 m/s * time` shows where it ends.
 pub fn read_unit(edit input: Scanner) -> Unit {
+  // The first name is only passed over if it's delta.
   var ahead = copy input
   is_delta = eat_name(edit ahead) == "delta"
   if is_delta { input = ahead }
 
   _ = input.skip_to_token()
   start = input.offset()
-  ahead = copy input
-  terms = read_terms(edit input)
+  Groups { terms, first_size } = read_groups(edit input)
   text = (if is_delta { "delta " } else { "" }) + input.text_since(start)
-  Unit { text, terms, is_delta, leading_terms: read_group(edit ahead, 1).size }
+
+  // The 1 of 1/d is a group with no terms, and the d is still the unit's first name.
+  Unit { text, terms, is_delta, ambiguous_from: max(first_size, 1) }
 }
 
-fn read_terms(edit input: Scanner) -> List<Term> {
+// Groups that are joined by * or /. In (m/s)*d, the first has two of the three terms.
+data Groups { terms: List<Term>, first_size: Size }
+
+fn read_groups(edit input: Scanner) -> Groups {
   max_depth 1000  // This keeps the stack from overflowing.
 
   var terms = read_group(edit input, 1)
+  first_size = terms.size
   while term_follows(input, "*") or term_follows(input, "/") {
     sign = if input.next() == '/' { -1 } else { 1 }
     terms.append(read_group(edit input, sign))
   }
 
-  terms
+  Groups { terms, first_size }
 }
 
 // Reads a name, a 1 or what's in parentheses, with any power. The sign is -1 after a /.
@@ -134,7 +141,7 @@ fn read_group(edit input: Scanner, sign: Int) -> List<Term> {
   if name_is_next(input) {
     group.push(Term { name: eat_name(edit input), power: 1 })
   } else if input.eat("(") {
-    group = read_terms(edit input)
+    group = read_groups(edit input).terms
     if not input.eat(")") { fail input.error("expected `)` to end the unit") }
   } else if not input.eat("1") {
     fail input.error("expected a unit")

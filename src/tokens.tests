@@ -28,3 +28,25 @@ test terms_and_rest {
   "m/s * time"  => ("m:1 s:-1", " * time")
   "m/2"         => ("m:1", "/2")
 }
+
+fn ambiguous_names(text: Str) -> Text {
+  var input = scan.new(text)
+  unit = read_unit(edit input)
+  unit.terms[unit.ambiguous_from..].map(term => term.name).join(" ")
+}
+
+test ambiguous_names {
+  "m"             => ""
+  "m/d*s"         => "d s"
+  "(m/d)"         => ""
+  "(m/s)^2*(d)"   => "d"
+  "delta (K/s)*d" => "d"
+  "1/d"           => ""
+  "1/(s*d)"       => "d"
+}
+
+test "a unit's parentheses can be nested 999 deep, in its first group or a later one" {
+  nested = each("", "s*") + "{"(".repeat(999)}m{")".repeat(999)}"
+  expect terms_and_rest(nested) succeeds
+  expect terms_and_rest("({nested})") fails TooDeep { .. }
+}

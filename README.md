@@ -30,7 +30,18 @@ rests on it, and still gives the other answers:
 
     out/worksheet examples/units.txt examples/supplier.txt examples/pump.txt
 
-It exits with 0 if all is well, 1 if anything is withheld, 2 if a file or a line can't be read, 3 if
+Its report begins:
+
+    Unit gal is withheld: two chains disagree
+      1 gal = 0.00454609 m^3
+        * 4.54609  examples/supplier.txt:2: unit gal = 4.54609 L
+        * 0.001    examples/units.txt:13: unit L = 0.001 m^3
+      1 gal = 0.003785411784 m^3
+        * 231      examples/units.txt:14: unit gal = 231 in^3
+        * 25.4^3   examples/units.txt:8: unit in = 25.4 mm
+        * 0.001^3  examples/units.txt:6: unit mm = 0.001 m
+
+The command exits with 0 if all is well, 1 if anything is withheld, 2 if a file or a line can't be read, 3 if
 the output couldn't be written, and 4 if nothing is withheld but a check fails or is undecided. With
 4, standard error says how many checks didn't pass.
 
@@ -97,11 +108,16 @@ the output couldn't be written, and 4 if nothing is withheld but a check fails o
 
 ## Places
 After a requested unit may come a comma, a whole number from 0 to 20, and `places` or `place`. A
-check can't have them, and nor can a line without `->`.
+check can't have them, and nor can a line without `->`. The file examples/price.txt has these lines:
 
+    base USD
     total = exact 3.75 USD/lb * exact 1200 kg -> USD, 2 places
 
-That answer begins:
+Run it with the common units:
+
+    out/worksheet examples/units.txt examples/price.txt
+
+Its answer begins:
 
     total = 9920.80 USD
       before rounding: 450000000000/45359237 USD exactly (about 9920.802)

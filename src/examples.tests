@@ -1,4 +1,6 @@
-// The worksheets in examples/.
+// The worksheets in examples/, and what README.md shows of them.
+import server/scenarios { run_command, write_file }
+import ./main { with_tool }
 import ./worksheets { report_of }
 
 const example_units: [u8] = embed "../examples/units.txt"
@@ -23,4 +25,25 @@ test headlines_with_example_units {
   "x = exact 1 Btu/(lb*degF) -> kJ/(kg*K)" => ["x = 4.1868 kJ/(kg*K) exactly"]
   "x = 1.000000 psi -> kPa"                => ["x = 6.894757 kPa"]
   "x = 1.000000 bbl -> L"                  => ["x = 158.9873 L"]
+}
+
+const readme: [u8] = embed "../README.md"
+const example_files = embed "../examples/"
+
+test "each command in README.md begins its output as shown" with scenarios {
+  (files, shown_lines, exit_code) = each(
+    ("examples/pump.txt", 10, 0),
+    ("examples/supplier.txt examples/pump.txt", 8, 1),
+    ("examples/price.txt", 2, 0),
+    ("examples/fit.txt", 2, 0),
+  )
+  with_tool(() => {
+    for (name, bytes) in example_files { write_file("examples/{name}", bytes) }
+    result = run_command("examples/units.txt {files}")
+    expect result.exit_code == exit_code
+
+    shown = result.stdout.lines()[..shown_lines].map(line => "    {line}\n").join("")
+    expect readme.contains("\n    out/worksheet examples/units.txt {files}\n")
+    expect readme.contains("\n\n{shown}\n")
+  })
 }

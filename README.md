@@ -1,14 +1,17 @@
 # Exact Unit Worksheet
 
-Evaluates a worksheet of measured quantities with exact conversion factors. Each answer comes in the
-unit that you ask for, with its chain of factors and only the digits that your measurements justify.
-Mismatched dimensions and contradictory definitions are caught. A figure may have a tolerance, and a
-result can be checked against a limit. The command is written in Stet, and leaves the arithmetic to
-Python's `fractions` module.
+This command is for engineers who trade figures with suppliers, and need conversions that they can
+defend. You write your units and calculations in text files. It gives each answer in the unit that
+you ask for, with its chain of exact factors, and with only the digits that your measurements
+justify. If dimensions don't match, or two definitions contradict each other, it *withholds* what's
+affected, and prints the reason in place of a number. A figure may have a tolerance, and a result can
+be checked against a limit.
+
+The command is written in Stet, and leaves the arithmetic to Python's `fractions` module.
 
 ## Running it
 Build it with `stet release -o out/worksheet`, which needs Python 3.11 or later and a C compiler.
-Keep the folder out/ together.
+Keep the folder out/ together. Then name your files, as in this example of a pump:
 
     out/worksheet examples/units.txt examples/pump.txt
 
@@ -46,6 +49,8 @@ the output couldn't be written, and 4 if nothing is withheld but a check fails o
 4, standard error says how many checks didn't pass.
 
 ## Writing a worksheet
+Each line is a definition, a calculation or a check.
+
     unit in = 0.0254 m                        # m, kg, s, A, K, mol and cd are built in
     unit cm = 1/100 m                         # a factor is always exact
     base USD                                  # a new dimension
@@ -82,6 +87,8 @@ the output couldn't be written, and 4 if nothing is withheld but a check fails o
   so write `(T - exact 0 K)` for the T of the gas law.
 
 ## Tolerances
+A figure may be followed by its tolerance. These lines use the units in examples/units.txt.
+
     shaft = 1 in +- 0.005 in       # +/- and ± mean the same
     flow = 250 gal/min +- 2 %      # a hundredth of the figure's size, whether or not % is defined
     bore = 25 mm [+0.021, -0]      # above, then below
@@ -108,7 +115,7 @@ the output couldn't be written, and 4 if nothing is withheld but a check fails o
 
 ## Places
 After a requested unit may come a comma, a whole number from 0 to 20, and `places` or `place`. A
-check can't have them, and nor can a line without `->`. The file examples/price.txt has these lines:
+check can't have them, and nor can a line without `->`. The file examples/price.txt has two lines:
 
     base USD
     total = exact 3.75 USD/lb * exact 1200 kg -> USD, 2 places
@@ -188,81 +195,38 @@ Some worksheets are slow, or have very long reports:
 - **A running total's report grows with the square of its rows** if each row is an answer with its
   own unit, or if each is checked and isn't an answer. Then 5,000 rows print hundreds of megabytes.
 
-## What's proved, checked and tested
+## What's proved, and what's only tested
 The proofs are about dimensions, temperatures and what's withheld, and they hold whatever Python
-returns. None of them says that a number is right. These jobs are only tested:
-- Reading the worksheet, which includes finding every line, telling which names are the same, and
-  listing the units that a definition names.
-- All of the arithmetic, such as a unit's size, the factors in a chain, a range or a verdict.
-- Printing the report, and choosing the exit code.
+returns. None of them says that a number is right. It's **proved** that:
+- A unit is withheld unless all of its definitions come to exactly the same size, dimension and zero,
+  and so is every unit that rests on it. A unit is only withheld for a fault in its own definitions,
+  or in one that it rests on.
+- No answer or check rests on a withheld unit, and its working has a chain for each unit that it uses.
+- Quantities with different dimensions are never added or subtracted. Every unit and formula has the
+  dimension that its parts give, and an answer is only given in a unit of its own dimension.
+- A temperature is never taken for a difference, or the reverse. Two temperatures are never added,
+  and one is never multiplied, divided or negated.
+- A tolerance has its figure's dimension, or is in %, but never in % of a temperature or of anything
+  dimensionless. A figure never takes a unit with no dimension from its tolerance.
+- A calculation with both the name and the dimension of a usable unit is withheld, and so is any line
+  whose formula uses it.
+- A line that keeps the rules in src/kinds.stet is only withheld for a divisor that could be zero, a
+  temperature below absolute zero, a power that's too large, or a withheld line above it.
 
-**Proved of the definitions:**
-- A unit is withheld unless all of its definitions, even a built-in one, come to exactly the same
-  size, dimension and zero.
-- A unit that isn't withheld has the dimension that its definitions say. It's a temperature scale if
-  they say so, and otherwise isn't.
-- When two definitions are said to disagree, their results differ, and each begins a chain.
-- The withheld units are those with a faulty definition and all that rest on them, and no others.
-  Each fault is a real one, but that's only tested for a scale that doesn't rise or a power that's
-  too large.
-- A unit such as `J/(kg*K)` has the dimension that its parts give. It can be used unless a part is
-  unknown or withheld, a power doesn't fit in 64 bits, or a part could be taken for a calculation.
+Three things are **checked each time that it runs**:
+- An answer, converted back, is exactly the starting value. If it weren't, the command would stop.
+- The two figures under a check give the same verdict as the exact range.
+- Your measurements justify the places that you're given.
 
-**Proved of every answer and check,** through all the lines that it rests on:
-- Quantities with different dimensions are never added or subtracted. A product, a quotient or a
-  power has the dimension that its parts give, and the requested unit has the answer's dimension.
-- A tolerance has its figure's dimension, or is in %. It's never in % of a temperature or of anything
-  dimensionless, and it never turns a temperature into a difference, or the reverse.
-- A figure never takes a unit with no dimension from its tolerance. Noticing that it was written
-  with no unit of its own is only tested.
-- Two temperatures are never added, and one is never multiplied, divided, negated or subtracted from
-  a difference. A temperature is never given as a difference, or a difference as a temperature.
-- No unit that goes into it is withheld, even a tolerance's, and each of those units has a chain.
+The rest is **only tested**:
+- Reading the worksheet is tested by examples and on generated lines. That includes finding every
+  line, telling which names are the same, and noticing that a figure has no unit of its own.
+- All of the arithmetic is tested on random worksheets, against a model with fractions of its own.
+  That covers sizes, values, ranges, digits, places and verdicts, and so whether the three checks
+  above are given the right numbers. The printed chains are read back, and have to multiply out.
+- Examples test that the reason given for withholding a line is true, and that a definition is only
+  faulted for a scale that doesn't rise, or a power that's too large, when it has one.
+- The report's wording, the exit codes, and the time and memory that long worksheets take are tested
+  by examples.
 
-**Proved of withheld calculations:**
-- A calculation that has both the name and the dimension of a usable unit is withheld, and so is a
-  line whose formula uses it.
-- A line that keeps the rules for names, units, dimensions, temperatures and tolerances is only
-  withheld for one of four reasons: a divisor that could be zero, a temperature below absolute zero,
-  a power that's too large, or a withheld line above it. Those rules are in src/kinds.stet.
-- A single product, quotient or power is refused only if it's of a temperature, a power doesn't fit,
-  or the divisor's range includes zero.
-- For a whole line, it's only tested that the reason given is true, even if it's one of those four.
-  So it's only tested that the line really uses the withheld line that's blamed.
-
-**Checked each time that it runs:**
-- **An answer, converted back, is exactly the starting value.** If it weren't, the command would stop
-  without printing any answer. It's proved that every answer comes from a conversion that was checked.
-  That it converted the right value, by the right factor, is only tested.
-- **The two figures under a check give the same verdict as the exact range.** It's proved that the
-  code which picks their last place only uses one that passed this test. That the report calls it,
-  with the check's own range and limit, is only tested.
-- **Your measurements justify the places that you're given.** It's proved that rounding to places
-  starts from the unrounded value, and only happens once that count has passed this test. It's only
-  tested that the right counts pass, that you then get your places, and that the figure is the
-  nearest one.
-
-**How the rest is tested:**
-- On random worksheets, against a model with fractions of its own: the sizes and zeros of units, each
-  answer's value and both ends of its range, the printed digits and give or take, and the two
-  figures for an answer that's outside its range or rests on a tolerance. The printed chains, of
-  answers and of disagreements, are read back, and have to cite the right lines, multiply out and
-  cancel down to base units. The worksheets have tolerances of every form, in random units, so this
-  is what shows that none is narrowed.
-- On the same worksheets, with limits on or just beside the ends of their ranges: each check's
-  verdict and figures, that its working is an answer's, and that it changes no other line's output.
-- On the same worksheets, with places on or beside the most that are justified: that an answer has
-  them just if they are, that no other figure with those places is nearer, and that no other line's
-  value or verdict changes. Ties, and values just beside them, have a test of their own.
-- Both ends of a product's range, for every way that two values and their ranges can lie about zero,
-  against the products of all the whole numbers in them.
-- No line is lost, whichever line breaks a file has. Every letter makes the same name however it's
-  typed, such as µ, Ω, or é with its accent as a code of its own.
-- The three doubtful tolerances: every spacing of a sum, brackets with a bare side against both ways
-  to take them, and a figure with no unit against random units.
-- On random worksheets, against a plain model: the lines that an answer lists, and the order of its
-  chains.
-- On running totals with a unit for each row: twice the rows take twice the arithmetic, and a row
-  takes little memory.
-- Mostly by examples: reading a worksheet, the wording of the report, the exit codes, and the time
-  that long worksheets and long numbers take.
+To run the proofs and tests, use `stet prove` and `stet test --scripts`.

@@ -44,9 +44,9 @@ Its report begins:
         * 25.4^3   examples/units.txt:8: unit in = 25.4 mm
         * 0.001^3  examples/units.txt:6: unit mm = 0.001 m
 
-The command exits with 0 if all is well, 1 if anything is withheld, 2 if a file or a line can't be read, 3 if
-the output couldn't be written, and 4 if nothing is withheld but a check fails or is undecided. With
-4, standard error says how many checks didn't pass.
+The command exits with 0 if all is well, 1 if anything is withheld, 2 if a file or a line can't be
+read, 3 if the output couldn't be written, and 4 if nothing is withheld but a check fails or is
+undecided. With 4, standard error says how many checks didn't pass.
 
 ## Writing a worksheet
 Each line is a definition, a calculation or a check.
@@ -198,10 +198,10 @@ Some worksheets are slow, or have very long reports:
 ## What's proved, and what's only tested
 The proofs are about dimensions, temperatures and what's withheld, and they hold whatever Python
 returns. None of them says that a number is right. It's **proved** that:
-- A unit is withheld unless all of its definitions come to exactly the same size, dimension and zero,
-  and so is every unit that rests on it. A unit is only withheld for a fault in its own definitions,
-  or in one that it rests on.
-- No answer or check rests on a withheld unit, and its working has a chain for each unit that it uses.
+- A unit is withheld unless all of its definitions come to exactly the same size, dimension and
+  zero. The withheld units are those with a faulty definition and all that rest on them, and no
+  others.
+- No answer or check rests on a withheld unit, and its working has a chain for each of its units.
 - Quantities with different dimensions are never added or subtracted. Every unit and formula has the
   dimension that its parts give, and an answer is only given in a unit of its own dimension.
 - A temperature is never taken for a difference, or the reverse. Two temperatures are never added,
@@ -220,13 +220,14 @@ Three things are **checked each time that it runs**:
 
 The rest is **only tested**:
 - Reading the worksheet is tested by examples and on generated lines. That includes finding every
-  line, telling which names are the same, and noticing that a figure has no unit of its own.
+  line, telling which names are the same, listing the units that a definition names, and noticing
+  that a figure has no unit of its own.
 - All of the arithmetic is tested on random worksheets, against a model with fractions of its own.
   That covers sizes, values, ranges, digits, places and verdicts, and so whether the three checks
   above are given the right numbers. The printed chains are read back, and have to multiply out.
 - Examples test that the reason given for withholding a line is true, and that a definition is only
   faulted for a scale that doesn't rise, or a power that's too large, when it has one.
-- The report's wording, the exit codes, and the time and memory that long worksheets take are tested
-  by examples.
+- Printing the report, choosing the exit code, and the time and memory that long worksheets take are
+  mostly tested by examples.
 
 To run the proofs and tests, use `stet prove` and `stet test --scripts`.

@@ -16,9 +16,9 @@ pub data Report {
 }
 
 // The lines of each chain that an answer has shown, by its unit's text. Writing one takes
-// arithmetic, and every later answer may show it again. Trail.chains, in working.stet, does the
-// same for the factors themselves, which are needed first, since a power that's too large withholds
-// a line.
+// arithmetic, and every later answer may show it again. Trail.chains, in working.stet, keeps the
+// factors themselves. Those can't wait for the report, since a power that's too large in a chain
+// withholds the answer.
 type WrittenChains = Map<Text, Text>
 
 pub fn Report.of(worksheet: Worksheet) -> Report {
